@@ -1,0 +1,16 @@
+# Notes
+
+## Open questions
+- **Does an open switch between two energizers join them?** The spec refuses "any wiring" that does. One flick of that switch would join them, so it's refused. So are a shared earth, and a new run that a repair proposes between them. A paddock with a changeover switch has to be entered on one energizer's side.
+- **May a plan give up one paddock to restore two?** Closing a switch onto weeds can drag down a paddock that holds stock today. The plan never does that, though the ranking shows such a repair and what it loses.
+- **Is the target what a meter reads, or what the cow feels?** It's what she feels: the volts across her body while she loads the fence. That's lower than a meter's reading, so the report gives both.
+
+## Rules that must always hold
+1. Wiring that joins two energizers is always refused.
+2. A paddock passes only if its weakest point meets the target in both wet and dry ground.
+3. The volts reported are what a cow would get from the real circuit, with the weeds, the earth stakes and the energizer's sag all counted, at the worst spot on the wire.
+4. Every section behind an open switch is listed as dead, once, and no live section is.
+5. The plan never costs more than the budget, and never loses a paddock that passes today.
+6. When the report calls a plan the best, nothing within the budget restores more paddocks, or as many for less.
+
+## Other rules
