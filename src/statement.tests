@@ -1,0 +1,33 @@
+fn only(text: Str) -> Statement { split(text)[0] }
+
+fn on_line(line: Int, message: Str) -> Mistake { Mistake { line, message } }
+
+test "words come in order, and settings from anywhere on the line" {
+  var statements = split("\u{feff}# A farm\r\n\r\n  run metres=80\trace\u{a0}ōpua # north=1\r\n")
+  expect statements.size == 1
+  edit statement = statements[0]
+  for word in ["run", "race", "ōpua"] { expect statement.word("a word") == word }
+  expect statement.setting("metres") == "80"
+  statement.finish()
+  expect statement.word("a name") fails on_line(3, "expected a name")
+  expect statement.setting("north") fails on_line(3, "north= is missing")
+}
+
+test "nothing on a line is ignored" {
+  expect only("extra").finish() fails on_line(1, "didn't expect 'extra'")
+  expect only("weed=2").finish() fails on_line(1, "didn't expect weed=")
+  expect split("run a=1 a=2") fails on_line(1, "a= is given twice")
+  expect split("run a = 1") fails on_line(1, "write key=value, with no spaces")
+  expect split("run \u{1b}[2J") fails on_line(1, "there's a control character in it")
+}
+
+test "a measurement has to be in range" {
+  statement = only("run")
+  expect statement.number("weeds=", "2.5", :refused) == 2.5
+  expect statement.number("weeds=", "0", :allowed) == 0.0
+  text = each("0", "-1", "1e-7", "2e12", "nan", "inf", "1,000", "")
+  expect statement.number("ohms=", text, :refused) fails on_line(
+    1,
+    "ohms= should be a number from 0.000001 to 1e12, not '{text}'",
+  )
+}
