@@ -14,3 +14,6 @@
 6. When the report calls a plan the best, nothing within the budget restores more paddocks, or as many for less.
 
 ## Other rules
+- Names match whatever their case, and however a macron was typed. Each kind of thing has its own names.
+- A measurement is from 0.000001 to 1e12, so that the arithmetic can't overflow. Weeds and footing may also be 0.
+- A curve that gives more volts into a heavier load is refused as a typo.

@@ -1,0 +1,41 @@
+// A farm's fence, as the adviser entered it. Wires meet at posts, which are known by their position
+// in `Farm.posts`.
+import ./curve { Curve }
+import ./joins { Link }
+
+pub type Ground = wet | dry
+
+pub data WetDry { wet: F64, dry: F64 }
+
+pub fn WetDry.on(self, ground: Ground) -> F64 {
+  match ground { :wet => @wet; :dry => @dry }
+}
+
+// A run is one section of wire. `weeds` is its leakage, in millisiemens for each kilometre.
+pub data Run { name: Text, ends: Link, metres: F64, ohms_per_km: F64, weeds: WetDry }
+
+pub data Switch { name: Text, ends: Link, is_open: Bool }
+
+// `ohms` is from the stake to the deep soil.
+pub data Stake { post: Size, ohms: WetDry }
+
+// `live` and `earth` are the posts that its terminals are wired to.
+pub data Energizer { name: Text, live: Size, earth: Size, curve: Curve }
+
+// `footing` is the ohms from a cow's hooves to the deep soil.
+pub data Paddock { name: Text, runs: RunList, footing: WetDry }
+
+pub type RunList = List<Size> where it.size > 0
+
+pub type Target = Int where it >= 1
+
+pub data Farm {
+  target_volts: Target,
+  cow_ohms: F64,
+  posts: List<Text> = [],
+  energizers: List<Energizer> = [],
+  runs: List<Run> = [],
+  switches: List<Switch> = [],
+  stakes: List<Stake> = [],
+  paddocks: List<Paddock> = [],
+}

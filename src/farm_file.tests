@@ -1,0 +1,80 @@
+const start = """
+  target 3000
+  cow ohms=500 footing=50/400
+  energizer main shed earth curve=open:9000,500:7500
+  run race shed gate metres=800 ohms-per-km=35
+  """
+
+fn mistake_in(text: Str) -> Text {
+  _ = parse(text) catch mistake { return "{mistake}" }
+  "no mistake"
+}
+
+test "reads every kind of line, in any order" {
+  farm = parse("""
+    paddock Far creek RACE footing=10/900
+    paddock Home race
+    stake earth ohms=30/120
+    switch cutout gate bridge open
+    run creek bridge Bridge metres=1200 ohms-per-km=40 weeds=2/0.5
+    {start}
+    """)
+
+  expect farm.target_volts == 3000 and farm.cow_ohms == 500.0
+  expect farm.posts == ["shed", "earth", "bridge", "gate"]
+  expect farm.energizers[0].live == 0 and farm.energizers[0].earth == 1
+  expect farm.energizers[0].curve.volts_into(0.002).is_near(7500.0, 1e-9)
+  expect farm.runs[0] == Run {
+    name: "creek",
+    ends: Link { from: 2, to: 2 },
+    metres: 1200.0,
+    ohms_per_km: 40.0,
+    weeds: WetDry { wet: 2.0, dry: 0.5 },
+  }
+
+  expect farm.runs[1].weeds == WetDry { wet: 0.0, dry: 0.0 }
+  expect farm.switches == [Switch { name: "cutout", ends: Link { from: 3, to: 2 }, is_open: true }]
+  expect farm.stakes == [Stake { post: 1, ohms: WetDry { wet: 30.0, dry: 120.0 } }]
+  expect farm.paddocks == [
+    Paddock { name: "Far", runs: [0, 1], footing: WetDry { wet: 10.0, dry: 900.0 } },
+    Paddock { name: "Home", runs: [1], footing: WetDry { wet: 50.0, dry: 400.0 } },
+  ]
+}
+
+test "a macron is the same however it was typed" {
+  farm = parse("{start}\nswitch s \u{14d}pua o\u{304}pua closed")
+  expect farm.switches[0].ends.from == farm.switches[0].ends.to
+}
+
+test "a mistake says what's wrong, and on which line" {
+  (line, message) = each(
+    ("target 2000", "a farm has only one of these lines"),
+    ("run Race a b metres=1 ohms-per-km=1", "another run is called 'Race'"),
+    ("run spur a b ohms-per-km=1", "metres= is missing"),
+    ("run spur a metres=1 ohms-per-km=1", "expected the post where it ends"),
+    ("run spur a b metres=1 ohms-per-km=1 weed=1/1", "didn't expect weed="),
+    ("run spur a b metres=1 ohms-per-km=1 weeds=1", "write weeds=WET/DRY, with two numbers"),
+    ("switch s a b shut", "expected open or closed"),
+    ("stake eart ohms=30/120", "no post is called 'eart'"),
+    ("stake earth", "ohms= is missing"),
+    ("stake earth ohms=0/120", "ohms= should be a number from 0.000001 to 1e12, not '0'"),
+    ("paddock far", "expected at least one run"),
+    ("paddock far creek", "no run is called 'creek'"),
+    ("energizer solar a b curve=open:5000", "a curve needs at least one point with a load"),
+    (
+      "energizer solar a b curve=5000",
+      "write a curve as OHMS:VOLTS pairs, such as curve=open:9000,500:7000",
+    ),
+  )
+
+  expect mistake_in("{start}\n{line}") == "line 5: {message}"
+}
+
+test "a farm needs a target, a cow and an energizer" {
+  expect mistake_in("") == "it needs a line such as 'target 3000'"
+  expect mistake_in("target 3000") == "it needs a line such as 'cow ohms=500 footing=50/400'"
+  expect mistake_in("target 3000\ncow ohms=500 footing=0/0") == "there's no energizer"
+  expect mistake_in("target 2.5")
+    == "line 1: the target should be a whole number of volts above 0, not '2.5'"
+  expect mistake_in("gate 1").starts_with("line 1: 'gate' isn't one of target, cow, energizer,")
+}
