@@ -17,3 +17,4 @@
 - Names match whatever their case, and however a macron was typed. Each kind of thing has its own names.
 - A measurement is from 0.000001 to 1e12, so that the arithmetic can't overflow. Weeds and footing may also be 0.
 - A curve that gives more volts into a heavier load is refused as a typo.
+- Wiring that joins an energizer's live terminal to its own earth is refused too.
