@@ -1,0 +1,80 @@
+import ./farm_file
+
+// The energizer is 9,000 V behind 100 ohms.
+fn circuit_of(lines: Str, ground: Ground = :wet) -> Circuit {
+  farm = farm_file.parse("""
+    target 3000
+    cow ohms=500 footing=0/0
+    energizer main shed earth curve=open:9000,25:1800
+    {lines}
+    """)
+
+  solve(farm, supply.trace(farm), ground)
+}
+
+const cow = Cow { body_ohms: 500.0, footing_ohms: 100.0 }
+const race = "run race shed gate metres=2000 ohms-per-km=100"
+
+test "on a clean fence, the cow is in series with the wire, her footing and the stake" {
+  lines = "{race}\nstake earth ohms=100/600"
+  expect circuit_of(lines, :wet).felt_volts(0, 1.0, cow).is_near(9000.0 * 500.0 / 1000.0, 1e-6)
+  expect circuit_of(lines, :wet).felt_volts(0, 0.5, cow).is_near(9000.0 * 500.0 / 900.0, 1e-6)
+  expect circuit_of(lines, :dry).felt_volts(0, 1.0, cow).is_near(9000.0 * 500.0 / 1500.0, 1e-6)
+
+  // A meter draws nothing, so it can't see the poor earth.
+  expect circuit_of(lines, :dry).meter_volts(0, 1.0).is_near(9000.0, 1e-6)
+}
+
+test "stakes work in parallel, each behind its own wire" {
+  circuit = circuit_of("""
+    {race}
+    stake earth ohms=200/200
+    run lead earth swamp metres=1000 ohms-per-km=150
+    stake swamp ohms=50/50
+    """)
+
+  expect circuit.felt_volts(0, 1.0, cow).is_near(4500.0, 1e-6)
+  expect circuit.felt_volts(1, 0.5, cow) == 0.0
+}
+
+test "with no earth, there's no shock" {
+  expect circuit_of(race).felt_volts(0, 0.0, cow) == 0.0
+  expect circuit_of(race).idle_output(0) == Output { volts: 9000.0, amps: 0.0, fence_volts: 0.0 }
+}
+
+test "weeds load the energizer, and their current raises the earth" {
+  // The weeds come to 400 ohms, on a wire of almost none.
+  output = circuit_of("""
+    run race shed gate metres=1000 ohms-per-km=0.000001 weeds=2.5/0
+    stake earth ohms=100/100
+    """)
+    .idle_output(0)
+
+  expect output.amps.is_near(15.0, 1e-3)
+  expect output.volts.is_near(7500.0, 1e-3) and output.fence_volts.is_near(6000.0, 1e-3)
+}
+
+test "a ring feeds its middle from both sides" {
+  // Closed, the middle is behind two halves of 400 ohms. Open, a quarter of the way is as far.
+  (state, along) = each(("closed", 0.5), ("open", 0.25))
+  circuit = circuit_of("""
+    run ring gate bridge metres=8000 ohms-per-km=100
+    switch in shed gate closed
+    switch back bridge shed {state}
+    stake earth ohms=100/100
+    """)
+
+  expect circuit.felt_volts(0, along, cow).is_near(4500.0, 1e-6)
+}
+
+test "a run behind an open switch has no volts, and its weeds take none" {
+  circuit = circuit_of("""
+    {race}
+    switch cutout gate bridge open
+    run creek bridge ford metres=1000 ohms-per-km=35 weeds=50/50
+    stake earth ohms=100/100
+    """)
+
+  expect circuit.felt_volts(0, 1.0, cow).is_near(4500.0, 1e-6)
+  expect circuit.felt_volts(1, 0.0, cow) == 0.0 and circuit.meter_volts(1, 0.0) == 0.0
+}
