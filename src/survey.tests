@@ -1,0 +1,68 @@
+import ./farm_file
+
+// The energizer is 9,000 V behind 100 ohms.
+fn findings_of(target: Int, lines: Str) -> List<Finding> {
+  farm = farm_file.parse("""
+    target {target}
+    cow ohms=500 footing=100/100
+    energizer main shed earth curve=open:9000,25:1800
+    {lines}
+    """)
+
+  of(farm).findings
+}
+
+const race = "run race shed gate metres=2000 ohms-per-km=100\npaddock home race"
+
+test "a paddock passes at the target, and fails one volt short" {
+  lines = "{race}\nstake earth ohms=100/600"
+  expect findings_of(3000, lines) == [
+    Finding {
+      wet: Reading { volts: 4500, run: 0, along: 1.0 },
+      dry: Reading { volts: 3000, run: 0, along: 1.0 },
+      passes: true,
+    },
+  ]
+
+  expect not findings_of(3001, lines)[0].passes
+}
+
+test "failing in either ground is failing" {
+  expect not findings_of(4000, "{race}\nstake earth ohms={each("100/600", "600/100")}")[0].passes
+}
+
+test "a paddock's own footing counts" {
+  findings =
+    findings_of(4000, "{race}\npaddock stony race footing=100/1100\nstake earth ohms=100/100")
+  expect findings.map(finding => (finding.dry.volts, finding.passes))
+    == [(4500, true), (2250, false)]
+}
+
+test "a ring fails in its middle, though both its ends pass" {
+  finding = findings_of(5000, """
+    run ring shed shed metres=8000 ohms-per-km=100
+    stake earth ohms=100/100
+    paddock home ring
+    """)[0]
+
+  expect finding.wet.volts == 4500 and finding.wet.along.is_near(0.5, 1e-4) and not finding.passes
+}
+
+test "one dead run fails its paddock" {
+  finding = findings_of(1, """
+    {race}
+    stake earth ohms=100/100
+    switch cutout gate bridge open
+    run creek bridge ford metres=10 ohms-per-km=35
+    paddock far race creek
+    """)[1]
+
+  expect finding.wet.volts == 0 and finding.wet.run == 1 and not finding.passes
+}
+
+test "joined energizers get no survey" {
+  expect findings_of(
+    3000,
+    "{race}\nenergizer solar gate rod curve=500:4000",
+  ) fails wiring.Refusal.joined(_, _, _)
+}
