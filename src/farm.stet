@@ -8,7 +8,10 @@ pub type Ground = wet | dry
 pub data WetDry { wet: F64, dry: F64 }
 
 pub fn WetDry.on(self, ground: Ground) -> F64 {
-  match ground { :wet => @wet; :dry => @dry }
+  match ground {
+    :wet => @wet
+    :dry => @dry
+  }
 }
 
 // A run is one section of wire. `weeds` is its leakage, in millisiemens for each kilometre.
