@@ -13,6 +13,13 @@ pub data Finding { wet: Reading, dry: Reading, passes: Bool }
 
 pub data Survey { wet: Circuit, dry: Circuit, findings: List<Finding> }
 
+pub fn Survey.circuit(self, ground: Ground) -> read Circuit {
+  match ground {
+    :wet => @wet
+    :dry => @dry
+  }
+}
+
 // Fails with a `wiring.Refusal` if the wiring isn't safe.
 pub fn of(farm: Farm) -> Survey {
   claim succeeds == wiring.is_safe(farm)

@@ -1,0 +1,119 @@
+// These tests run the real main on a simulated machine.
+import server/scenarios { CommandResult, run_command, write_file }
+
+const dairy: [u8] = embed "../examples/dairy.farm"
+
+fn with_tool(scene: fn()) { scenarios.run(main, autostart: false, files: [], scene) }
+
+// The energizer is 9,000 V behind 100 ohms, so the figures below can be worked by hand.
+const small_farm = """
+  target 3000
+  cow ohms=500 footing=100/100
+  energizer main shed earth curve=open:9000,25:1800
+  stake earth ohms=100/600
+  run race shed gate metres=2000 ohms-per-km=100
+  run ring gate gate metres=20000 ohms-per-km=100
+  switch north gate bridge open
+  switch south ford gate open
+  run creek bridge ford metres=1000 ohms-per-km=100
+  run spare barn barn metres=10 ohms-per-km=100
+  paddock home race
+  paddock flat ring
+  paddock far creek
+
+  """
+
+test "reports each paddock, and each dead section once" with scenarios {
+  with_tool(() => {
+    write_file("farm", small_farm)
+    expect run_command("farm") == CommandResult {
+      stdout: """
+        Target: 3,000 V across a cow, in both wet and dry ground.
+
+        Energizer  Ground   Output  Current  Lost at the earth
+        main       wet     9,000 V    0.0 A                0 V
+        main       dry     9,000 V    0.0 A                0 V
+
+        Paddock  Result  Cow, wet  Cow, dry    Meter  Weakest point
+        home     pass     4,500 V   3,000 V  9,000 V  race at gate, when dry
+        flat     FAIL     3,000 V   2,250 V  9,000 V  ring, 10,000 m from gate, when dry
+        far      FAIL         0 V       0 V      0 V  creek is dead
+        Passing: 1 of 3 paddocks.
+
+        Dead section  Why
+        creek         behind open switches north, south
+        spare         not wired to any energizer
+
+        """,
+    }
+  })
+}
+
+test "a second energizer's fence changes nothing on the first's" with scenarios {
+  with_tool(() => {
+    report = run_command(
+      "-",
+      input: small_farm + """
+        energizer solar hut rod curve=500:4000
+        stake rod ohms=30/90
+        run ridge hut trig metres=900 ohms-per-km=35 weeds=9/9
+        """,
+    ).stdout
+
+    expect report.contains("home     pass     4,500 V   3,000 V  9,000 V")
+  })
+}
+
+test "a paddock on an earth wire is told so" with scenarios {
+  with_tool(() => {
+    input = small_farm + "run lead earth rod metres=9 ohms-per-km=35\npaddock odd lead"
+    expect run_command("-", input: input).stdout.contains("0 V  lead is an earth wire\n")
+  })
+}
+
+fn refused(message: Str) -> CommandResult {
+  CommandResult { exit_code: 1, stderr: "fence: refused: {message}\n" }
+}
+
+test "a farm that's refused gets no report" with scenarios {
+  with_tool(() => {
+    expect run_command("-", input: small_farm + "energizer solar ford rod curve=500:4000")
+      == refused("energizers main and solar are joined through run race, switch south")
+    expect run_command("-", input: small_farm + "paddock back gully")
+      == refused("line 14: no run is called 'gully'")
+
+    write_file("latin", [u8(0xff)])
+    expect run_command("latin") == refused("the file isn't UTF-8 text")
+    expect run_command("x")
+      == CommandResult { exit_code: 2, stderr: "fence: \"x\": no such file or folder\n" }
+  })
+}
+
+test "a damaged file is reported or refused, and never crashes" (position: u16, new_byte: u8?) {
+  var input = copy dairy
+  index = Int(position) % input.size
+  if new_byte is some(byte) { input[index] = byte } else { input.truncate(index) }
+  _ = answer(input.utf8_lossy()) catch _ { return }
+}
+
+table Extreme | text: Str {
+  least       | "0.000001"
+  usual       | "50"
+  most        | "1e12"
+}
+
+test "the extremes of every measurement give a report" (numbers: [Extreme; 14]) {
+  n = numbers.map(number => number.text)
+  report = answer("""
+    target 3000
+    cow ohms={n[0]} footing=0/{n[1]}
+    energizer main shed earth curve={n[2]}:{n[3]}
+    stake earth ohms={n[4]}/{n[5]}
+    run a shed gate metres={n[6]} ohms-per-km={n[7]} weeds={n[8]}/0
+    run b gate ford metres={n[9]} ohms-per-km={n[10]} weeds=0/{n[11]}
+    run c ford gate metres={n[12]} ohms-per-km={n[13]}
+    paddock all a b c
+    """)
+
+  expect not report.contains("NaN") and not report.contains("inf") and not report.contains("-")
+}

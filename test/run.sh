@@ -1,0 +1,14 @@
+#!/bin/sh
+# Tests the output and exit codes of the built program, $PROGRAM. It runs in an empty folder.
+set -eu
+example=$(dirname "$0")/../examples/dairy.farm
+
+"$PROGRAM" "$example" > out
+grep -qx 'Passing: 3 of 7 paddocks.' out
+test "$(grep -c 'behind open switch flood-gate' out)" = 2
+
+code=0
+{ cat "$example"; echo 'switch tie trig totara open'; } | "$PROGRAM" - > out 2> err || code=$?
+test "$code" = 1
+test ! -s out
+grep -q 'energizers main and solar are joined' err
