@@ -21,3 +21,4 @@
 - Volts are shown and judged rounded down to a whole volt, after a microvolt's allowance for rounding error.
 - A paddock with a dead run, or with an earth wire among its runs, reads 0 V and fails.
 - An energizer with no earth stake gives no shock. A stake on a live post is a leak to the soil.
+- A repair can only name posts, runs and switches that are there today. Proposed runs are checked for joins all together, with or without a budget.

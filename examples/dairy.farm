@@ -28,3 +28,11 @@ energizer solar  hut  hut-earth  curve=open:8500,500:6000,100:2100
 stake hut-earth ohms=30/90
 run boundary  hut  trig  metres=1200  ohms-per-km=35  weeds=0.3/0.1
 paddock runoff  boundary
+
+repair spray-creek     cost=180   clear creek
+repair spray-swamp     cost=140   clear swamp willow-row
+repair reset-gate      cost=25    close flood-gate
+repair shed-stakes     cost=150   stake shed-earth ohms=15/50
+repair renew-old-line  cost=640   rewire old-line ohms-per-km=35
+repair heavy-lead-out  cost=1100  run shed crossing metres=1600 ohms-per-km=11
+repair big-energizer   cost=1900  replace main curve=open:9800,500:9000,100:7000,50:5200

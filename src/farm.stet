@@ -30,7 +30,21 @@ pub data Paddock { name: Text, runs: RunList, footing: WetDry }
 
 pub type RunList = List<Size> where it.size > 0
 
-pub type Target = Int where it >= 1
+pub type Target = Int where 1 <= it <= 1_000_000_000_000
+
+pub type Money = Decimal(2)
+pub type Dollars = Money where it >= 0, "can't be negative"
+
+pub type Change =
+  | clear(runs: RunList)
+  | rewire(runs: RunList, ohms_per_km: F64)
+  | close(switch: Size)
+  | replace(energizer: Size, curve: Curve)
+  | stake(Stake)
+  | run(Run)
+
+// A repair or an upgrade that's on offer, and hasn't been made.
+pub data Repair { name: Text, cost: Dollars, change: Change }
 
 pub data Farm {
   target_volts: Target,
@@ -41,4 +55,5 @@ pub data Farm {
   switches: List<Switch> = [],
   stakes: List<Stake> = [],
   paddocks: List<Paddock> = [],
+  repairs: List<Repair> = [],
 }

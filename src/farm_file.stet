@@ -1,12 +1,15 @@
 // Reads a farm file. README.md describes the format.
 import unicode
 import ./curve { Curve, Point }
-import ./farm { Energizer, Farm, Paddock, Run, RunList, Stake, Switch, Target, WetDry }
+import ./farm {
+  Change, Dollars, Energizer, Farm, Money, Paddock, Repair, Run, RunList, Stake, Switch, Target,
+  WetDry,
+}
 import ./joins { Link }
 import ./statement as statements { Mistake, Statement, Zero }
 
 // The kinds of line. They're read in this order, which lets a file have them in any.
-type Kind = target | cow | energizer | run | switch | stake | paddock
+type Kind = target | cow | energizer | run | switch | stake | paddock | repair
 
 // The names of one kind of thing, numbered in the order that they came.
 type Names { noun: Text, numbers: Map<Text, Size> = Map() }
@@ -33,6 +36,7 @@ type Reader {
   runs: Names = Names { noun: "run" },
   switches: Names = Names { noun: "switch" },
   paddocks: Names = Names { noun: "paddock" },
+  repairs: Names = Names { noun: "repair" },
 }
 
 pub fn parse(text: Str) -> Farm {
@@ -55,6 +59,7 @@ pub fn parse(text: Str) -> Farm {
         :switch => reader.add_switch(edit line)
         :stake => reader.farm.stakes.push(reader.read_stake(edit line))
         :paddock => reader.add_paddock(edit line)
+        :repair => reader.add_repair(edit line)
       }
 
       line.finish()
@@ -83,7 +88,7 @@ fn read_target(take line: Statement) -> Target {
   word = line.word("the target in volts")
   line.finish()
   if word.to_int() is some(volts) and Target.of(volts) is some(target) { return target }
-  fail line.mistake("the target should be a whole number of volts above 0, not '{word}'")
+  fail line.mistake("the target should be a whole number of volts from 1 to 1e12, not '{word}'")
 }
 
 fn read_cow(take line: Statement) -> (F64, WetDry) {
@@ -123,6 +128,35 @@ fn Reader.add_paddock(edit self, edit line: Statement) {
   runs = @read_runs(edit line)
   footing = read_wet_dry(edit line, "footing", :allowed, @usual_footing)
   @farm.paddocks.push(Paddock { name, runs, footing })
+}
+
+fn Reader.add_repair(edit self, edit line: Statement) {
+  name = @repairs.declare(edit line)
+  cost = read_cost(edit line)
+  @farm.repairs.push(Repair { name, cost, change: @read_change(edit line, name) })
+}
+
+fn read_cost(edit line: Statement) -> Dollars {
+  text = line.setting("cost")
+  if Money.read(text) is some(amount) and Dollars.of(amount) is some(cost) { return cost }
+  fail line.mistake("cost= should be in dollars, such as 120 or 89.50, not '{text}'")
+}
+
+// A repair can only name what's there today, so that each can be made without the others.
+fn Reader.read_change(self, edit line: Statement, repair: Str) -> Change {
+  actions = "clear, rewire, close, replace, stake or run"
+  match line.word(actions) {
+    "clear" => :clear(@read_runs(edit line))
+    "rewire" => :rewire(@read_runs(edit line), read_number(edit line, "ohms-per-km"))
+    "close" => :close(@switches.find(edit line))
+    "replace" => :replace(@energizers.find(edit line), read_curve(edit line))
+    "stake" => :stake(@read_stake(edit line))
+    "run" => {
+      ends = Link { from: @posts.find(edit line), to: @posts.find(edit line) }
+      :run(read_run(edit line, "{repair} (proposed)", ends))
+    }
+    else => fail line.mistake("expected {actions}")
+  }
 }
 
 // A post exists once an energizer, a run or a switch names it.

@@ -58,6 +58,10 @@ test "a mistake says what's wrong, and on which line" {
     ("stake eart ohms=30/120", "no post is called 'eart'"),
     ("stake earth", "ohms= is missing"),
     ("stake earth ohms=0/120", "ohms= should be a number from 0.000001 to 1e12, not '0'"),
+    ("repair r clear race", "cost= is missing"),
+    ("repair r cost=-1 clear race", "cost= should be in dollars, such as 120 or 89.50, not '-1'"),
+    ("repair r cost=1 mow race", "expected clear, rewire, close, replace, stake or run"),
+    ("repair r cost=1 run shed barn metres=1 ohms-per-km=1", "no post is called 'barn'"),
     ("paddock far", "expected at least one run"),
     ("paddock far creek", "no run is called 'creek'"),
     ("energizer solar a b curve=open:5000", "a curve needs at least one point with a load"),
@@ -75,6 +79,6 @@ test "a farm needs a target, a cow and an energizer" {
   expect mistake_in("target 3000") == "it needs a line such as 'cow ohms=500 footing=50/400'"
   expect mistake_in("target 3000\ncow ohms=500 footing=0/0") == "there's no energizer"
   expect mistake_in("target 2.5")
-    == "line 1: the target should be a whole number of volts above 0, not '2.5'"
+    == "line 1: the target should be a whole number of volts from 1 to 1e12, not '2.5'"
   expect mistake_in("gate 1").starts_with("line 1: 'gate' isn't one of target, cow, energizer,")
 }

@@ -6,6 +6,7 @@ import cli
 import io
 import system
 import ./farm_file
+import ./repairs
 import ./report
 import ./survey
 
@@ -16,6 +17,7 @@ Options is cli.Cli { file as "FILE" }
 
 fn answer(text: Str) -> Text {
   farm = farm_file.parse(text)
+  repairs.check_wiring(farm)
   report.of(farm, survey.of(farm))
 }
 

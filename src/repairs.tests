@@ -1,0 +1,54 @@
+import ./farm_file
+
+const today = """
+  target 3000
+  cow ohms=500 footing=0/0
+  energizer main shed earth curve=500:7500
+  energizer solar hut rod curve=500:4000
+  run race shed gate metres=800 ohms-per-km=35 weeds=3/1
+  run creek bridge ford metres=900 ohms-per-km=90 weeds=5/2
+  switch cutout gate bridge open
+
+  """
+
+test "a repair gives the farm that the adviser would have typed" {
+  (action, before, after) = each(
+    ("clear creek", " weeds=5/2", ""),
+    ("rewire creek ohms-per-km=11", "km=90", "km=11"),
+    ("close cutout", "open", "closed"),
+    ("replace solar curve=500:6000", "4000", "6000"),
+    ("stake earth ohms=30/90", "open", "open\nstake earth ohms=30/90"),
+  )
+
+  farm = farm_file.parse(today + "repair fix cost=89.50 {action}")
+  expect farm.repairs[0].cost == 89.50
+  expect apply(farm, []) == farm_file.parse(today)
+  expect apply(farm, [0]) == farm_file.parse(today.replace(before, after))
+}
+
+test "a new run goes between two posts" {
+  farm = farm_file.parse(today + "repair feed cost=700 run shed ford metres=950 ohms-per-km=11")
+  check_wiring(farm)
+  added = apply(farm, [0]).runs[2]
+  expect farm.posts[added.ends.from] == "shed" and farm.posts[added.ends.to] == "ford"
+  expect added.metres == 950.0 and added.ohms_per_km == 11.0
+}
+
+test "a proposed run between two energizers is refused" {
+  farm = farm_file.parse(today + "repair feed cost=700 run shed hut metres=950 ohms-per-km=11")
+  expect check_wiring(farm) fails wiring.Refusal.joined("main", "solar", ["run feed (proposed)"])
+}
+
+test "only two new wires for one run, or two new energizers for one fence, are alternatives" {
+  (a, b, expected) = each(
+    ("rewire race creek ohms-per-km=11", "rewire creek ohms-per-km=20", true),
+    ("rewire race ohms-per-km=11", "rewire creek ohms-per-km=20", false),
+    ("replace main curve=500:8000", "replace main curve=500:9000", true),
+    ("replace main curve=500:8000", "replace solar curve=500:9000", false),
+    ("clear race creek", "clear creek", false),
+    ("clear creek", "rewire creek ohms-per-km=20", false),
+  )
+
+  offers = farm_file.parse(today + "repair a cost=1 {a}\nrepair b cost=1 {b}").repairs
+  expect are_alternatives(offers[0].change, offers[1].change) == expected
+}
