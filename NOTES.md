@@ -22,3 +22,4 @@
 - A paddock with a dead run, or with an earth wire among its runs, reads 0 V and fails.
 - An energizer with no earth stake gives no shock. A stake on a live post is a leak to the soil.
 - A repair can only name posts, runs and switches that are there today. Proposed runs are checked for joins all together, with or without a budget.
+- The ranking has the repairs that lose fewest paddocks first, and then goes by most restored, least shortfall and least cost. A paddock's shortfall is in its worse ground.

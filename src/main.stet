@@ -1,24 +1,32 @@
-// fence FILE
+// fence FILE [--budget DOLLARS]
 //
 // Exits with 1 if it refuses the farm, with 2 for a wrong command line or a file that can't be
 // read, and with 3 if its output was lost.
 import cli
 import io
 import system
+import ./advice
+import ./farm { Dollars }
 import ./farm_file
 import ./repairs
 import ./report
 import ./survey
 
 // Reports what a cow would feel in each paddock of an electric fence.
-data Options { file: cli.FileOrDash }
+data Options {
+  file: cli.FileOrDash,  // the farm, or - for standard input
+  budget: Dollars?,      // also rank the repairs, and pick the best for this much
+}
 
-Options is cli.Cli { file as "FILE" }
+Options is cli.Cli { file as "FILE", budget as "--budget DOLLARS" }
 
-fn answer(text: Str) -> Text {
+fn answer(text: Str, budget: Dollars? = none) -> Text {
   farm = farm_file.parse(text)
   repairs.check_wiring(farm)
-  report.of(farm, survey.of(farm))
+  today = survey.of(farm)
+  var output = report.of(farm, today)
+  if budget is some(dollars) { output += "\n" + advice.of(farm, today.findings, dollars) }
+  output
 }
 
 fn stop(exit_code: u8, message: Str) -> u8 {
@@ -29,7 +37,7 @@ fn main() -> u8 {
   options = cli.read<Options>("fence") catch e { return cli.report(e) }
   bytes = io.reader_or_stdin(options.file.path()).read_all() catch e { return stop(2, "{e}") }
   text = bytes.utf8() else return stop(1, "refused: the file isn't UTF-8 text")
-  output = answer(text) catch e { return stop(1, "refused: {e}") }
+  output = answer(text, options.budget) catch e { return stop(1, "refused: {e}") }
   io.with_stdout(add => add(output)) catch e { return stop(3, "the output is incomplete: {e}") }
   0
 }

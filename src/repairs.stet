@@ -1,5 +1,5 @@
 // What repairs do to a farm. A choice of repairs is a list of their positions in `Farm.repairs`.
-import ./farm { Change, Farm, WetDry }
+import ./farm { Change, Farm, Money, WetDry }
 import ./wiring
 
 // Returns the farm as it would be after these repairs, with none left on offer.
@@ -18,6 +18,10 @@ fn make(edit farm: Farm, change: Change) {
     :stake(stake) => farm.stakes.push(stake)
     :run(run) => farm.runs.push(run)
   }
+}
+
+pub fn price(farm: Farm, chosen: [Size]) -> Money {
+  chosen.sum(repair => farm.repairs[repair].cost)
 }
 
 // Says that one would undo the other, so that only one of them can be bought. Any other two repairs

@@ -13,7 +13,7 @@ pub fn of(farm: Farm, surveyed: Survey) -> Text {
   ].join("\n")
 }
 
-fn volts_text(volts: Int) -> Text { "{volts.with_commas()} V" }
+pub fn volts_text(volts: Int) -> Text { "{volts.with_commas()} V" }
 
 fn energizers(farm: Farm, surveyed: Survey) -> Text {
   var rows: List<List<Text>> = [["Energizer", "Ground", "Output", "Current", "Lost at the earth"]]
