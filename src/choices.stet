@@ -1,0 +1,134 @@
+// The choices of repairs that a budget allows.
+import ./farm { Dollars, Farm, Money }
+import ./repairs { are_alternatives }
+
+pub spec fn cents(farm: Farm, chosen: [Size]) -> Int {
+  chosen.sum(repair => if farm.repairs.get(repair) is some(offer) { offer.cost.units } else { 0 })
+}
+
+// A choice is in file order, so it has no repair twice, and there's only one way to write it.
+pub spec fn allows(farm: Farm, budget: Dollars, chosen: [Size]) -> Bool {
+  (every repair in chosen { repair < farm.repairs.size })
+    and (every i in 0..chosen.size {
+      every j in 0..i {
+        chosen[j] < chosen[i]
+          and not are_alternatives(farm.repairs[chosen[j]].change, farm.repairs[chosen[i]].change)
+      }
+    })
+    and cents(farm, chosen) <= budget.units
+}
+
+pub fn is_allowed(farm: Farm, budget: Dollars, chosen: [Size]) -> Bool {
+  claim result == allows(farm, budget, chosen)
+
+  if chosen.any(repair => repair >= farm.repairs.size) { return false }
+
+  // Counting down from the budget can't overflow, as adding up the costs could.
+  var left: Money = budget
+  for i, repair in chosen {
+    invariant left.units == budget.units - cents(farm, chosen[..i])
+      and allows(farm, budget, chosen[..i])
+
+    offer = farm.repairs[repair]
+    if offer.cost > left { return false }
+    left -= offer.cost
+    for j in 0..i {
+      if chosen[j] >= repair or are_alternatives(farm.repairs[chosen[j]].change, offer.change) {
+        return false
+      }
+    }
+  }
+
+  true
+}
+
+// Lists every choice that's allowed, or returns none if there are more than `limit`.
+pub fn all(farm: Farm, budget: Dollars, limit: Int) -> List<List<Size>>? {
+  claim if result is some(listed) {
+    every chosen: List<Size> {
+      if allows(farm, budget, chosen) { listed.has(chosen) }
+    }
+  }
+
+  var listed: List<List<Size>> = [[]]
+  for repair in 0..farm.repairs.size {
+    invariant has_all_before(farm, budget, listed, repair)
+
+    longer = with_repair(farm, budget, listed, repair)
+    proof one_more_repair(farm, budget, listed, longer, repair)
+    listed += longer
+    if listed.size > limit { return none }
+  }
+
+  listed
+}
+
+fn with_repair(
+  farm: Farm,
+  budget: Dollars,
+  listed: [List<Size>],
+  repair: Size,
+) -> List<List<Size>> {
+  claim has_each_with(farm, budget, listed, result, repair)
+
+  var longer = List<List<Size>>()
+  for at, chosen in listed {
+    invariant has_each_with(farm, budget, listed[..at], longer, repair)
+
+    candidate = chosen + [repair]
+    if is_allowed(farm, budget, candidate) { longer.push(candidate) }
+  }
+
+  longer
+}
+
+spec fn has_all_before(farm: Farm, budget: Dollars, listed: [List<Size>], end: Int) -> Bool {
+  every chosen: List<Size> {
+    if allows(farm, budget, chosen) and (every repair in chosen { repair < end }) {
+      listed.has(chosen)
+    }
+  }
+}
+
+spec fn has_each_with(
+  farm: Farm,
+  budget: Dollars,
+  listed: [List<Size>],
+  longer: [List<Size>],
+  repair: Size,
+) -> Bool {
+  every chosen in listed {
+    if allows(farm, budget, chosen + [repair]) { longer.has(chosen + [repair]) }
+  }
+}
+
+// An allowed choice is still allowed without its last repair, so it extends one that's listed.
+proof fn one_more_repair(
+  farm: Farm,
+  budget: Dollars,
+  listed: [List<Size>],
+  longer: [List<Size>],
+  repair: Size,
+) {
+  require has_all_before(farm, budget, listed, repair)
+  require has_each_with(farm, budget, listed, longer, repair)
+  claim has_all_before(farm, budget, listed + longer, repair + 1)
+
+  prove every chosen: List<Size> {
+    if allows(farm, budget, chosen) and (every each in chosen { each <= repair }) {
+      (listed + longer).has(chosen)
+    }
+  } by {
+    if chosen.last() == repair {
+      rest = chosen[..chosen.size - 1]
+      prove chosen == rest + [repair]
+      prove allows(farm, budget, rest)
+      prove every each in rest { each < repair }
+      prove listed.has(rest)
+      prove longer.has(chosen)
+    } else {
+      prove every each in chosen { each < repair }
+      prove listed.has(chosen)
+    }
+  }
+}

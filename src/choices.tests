@@ -1,0 +1,32 @@
+import ./farm_file
+
+fn farm_with(repairs: Str) -> Farm {
+  farm_file.parse("""
+    target 3000
+    cow ohms=500 footing=0/0
+    energizer main shed earth curve=500:7500
+    {repairs}
+    """)
+}
+
+const offers = """
+  repair stake cost=0.10 stake earth ohms=30/90
+  repair big cost=0.20 replace main curve=500:8000
+  repair bigger cost=0.30 replace main curve=500:9000
+  """
+
+test "a budget can be spent to the cent, but never on two alternatives" {
+  expect all(farm_with(offers), 0, 99) == [[]]
+  expect all(farm_with(offers), 0.30, 99) == [[], [0], [1], [0, 1], [2]]
+  expect all(farm_with(offers), 1000, 99) == [[], [0], [1], [0, 1], [2], [0, 2]]
+}
+
+test "it gives up past the limit" {
+  expect all(farm_with(offers), 1000, 6) is not none
+  expect all(farm_with(offers), 1000, 5) is none
+}
+
+test "costs too large to add up are just over the budget" {
+  line = "cost=90000000000000000 stake earth ohms=30/90"
+  expect all(farm_with("repair a {line}\nrepair b {line}"), 90000000000000000, 99) == [[], [0], [1]]
+}
