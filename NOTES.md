@@ -23,3 +23,4 @@
 - An energizer with no earth stake gives no shock. A stake on a live post is a leak to the soil.
 - A repair can only name posts, runs and switches that are there today. Proposed runs are checked for joins all together, with or without a budget.
 - The ranking has the repairs that lose fewest paddocks first, and then goes by most restored, least shortfall and least cost. A paddock's shortfall is in its worse ground.
+- Of plans that restore as many paddocks for the same cost, the one with fewest repairs wins, and then the one that leaves least shortfall. Nothing is bought if it would restore no paddock.

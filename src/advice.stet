@@ -1,11 +1,15 @@
 // Words what to spend a budget on.
 import unicode
 import ./farm { Dollars, Farm, Money }
+import ./plan
+import ./repairs
 import ./report { volts_text }
 import ./survey { Finding }
 import ./trial
 
-pub fn of(farm: Farm, today: [Finding], budget: Dollars) -> Text { ranking(farm, today, budget) }
+pub fn of(farm: Farm, today: [Finding], budget: Dollars, tries: Int) -> Text {
+  ranking(farm, today, budget) + "\n" + recommendation(farm, today, budget, tries)
+}
 
 fn dollars_text(amount: Money) -> Text { "${amount.text().with_commas()}" }
 
@@ -32,4 +36,44 @@ fn ranking(farm: Farm, today: [Finding], budget: Dollars) -> Text {
   too_dear = farm.repairs.filter(repair => repair.cost > budget).map(repair => repair.name)
   if not too_dear.is_empty() { text += "Over the budget: {too_dear.join(", ")}.\n" }
   text
+}
+
+fn recommendation(farm: Farm, today: [Finding], budget: Dollars, tries: Int) -> Text {
+  if today.all(finding => finding.passes) { return "No paddock needs restoring.\n" }
+
+  picked = plan.pick(farm, budget, tries)
+  within = "within {dollars_text(budget)}"
+  caveat = if picked.is_certain {
+    ""
+  } else {
+    "There were over {tries.with_commas()} choices, so a better plan may have been missed. Raise --tries to try more.\n"
+  }
+
+  if picked.best.chosen.is_empty() {
+    none_does = if picked.is_certain { "No plan" } else { "No plan that was tried" }
+    return "{none_does} {within} restores a paddock without losing another.\n{caveat}"
+  }
+
+  title = if picked.is_certain { "The best plan" } else { "The best plan found" }
+  "{title} {within}:\n{caveat}{plan_text(farm, today, picked.best)}"
+}
+
+fn plan_text(farm: Farm, today: [Finding], best: trial.Trial) -> Text {
+  var rows = List<List<Text>>()
+  for repair in best.chosen {
+    rows.push(["  {farm.repairs[repair].name}", dollars_text(farm.repairs[repair].cost)])
+  }
+
+  rows.push(["Total", dollars_text(best.cost)])
+
+  repaired = repairs.apply(farm, best.chosen)
+  after = survey.of(repaired)
+  var restored = List<Text>()
+  for i, paddock in farm.paddocks {
+    if after.findings[i].passes and not today[i].passes { restored.push(paddock.name) }
+  }
+
+  unicode.format_table(rows, [:left, :right])
+    + "It restores {restored.size.with_noun("paddock", "paddocks")}: {restored.join(", ")}.\n"
+    + "\nAfter these repairs:\n{report.paddocks(repaired, after)}"
 }

@@ -117,3 +117,56 @@ test "the extremes of every measurement give a report" (numbers: [Extreme; 14]) 
 
   expect not report.contains("NaN") and not report.contains("inf") and not report.contains("-")
 }
+
+const repairs_on_offer = """
+  repair close-north cost=20 close north
+  repair swamp-stake cost=89.50 stake earth ohms=100/120
+  repair renew cost=2000 rewire ring ohms-per-km=35
+  """
+
+test "a budget adds a ranking and a plan to the report" with scenarios {
+  with_tool(() => {
+    write_file("farm", small_farm + repairs_on_offer)
+    expect run_command("farm --budget 1000") == CommandResult {
+      stdout: run_command("farm").stdout + """
+
+        Each repair by itself. Today the paddocks are 3,750 V short in all.
+        Rank  Repair         Cost  Restores  Loses  Still short
+           1  swamp-stake  $89.50         1      0      3,000 V
+           2  close-north  $20.00         0      0        938 V
+        Over the budget: renew.
+
+        The best plan within $1,000.00:
+          close-north   $20.00
+          swamp-stake   $89.50
+        Total          $109.50
+        It restores 2 paddocks: flat, far.
+
+        After these repairs:
+        Paddock  Result  Cow, wet  Cow, dry    Meter  Weakest point
+        home     pass     4,736 V   4,500 V  9,000 V  race at gate, when dry
+        flat     pass     3,103 V   3,000 V  9,000 V  ring, 10,000 m from gate, when dry
+        far      pass     4,285 V   4,090 V  9,000 V  creek at ford, when dry
+        Passing: 3 of 3 paddocks.
+
+        """,
+    }
+  })
+}
+
+test "it says when there's nothing to buy" with scenarios {
+  with_tool(() => {
+    expect run_command("- --budget 5", input: small_farm + repairs_on_offer).stdout.ends_with("""
+      No repair is on offer within $5.00.
+      Over the budget: close-north, swamp-stake, renew.
+
+      No plan within $5.00 restores a paddock without losing another.
+
+      """)
+
+    all_pass = small_farm.replace("target 3000", "target 1").replace("gate open", "gate closed")
+    expect run_command("- --budget 5", input: all_pass).stdout
+      .ends_with("No paddock needs restoring.\n")
+    expect run_command("- --budget -1", input: small_farm).exit_code == 2
+  })
+}

@@ -33,7 +33,7 @@ fn energizers(farm: Farm, surveyed: Survey) -> Text {
   unicode.format_table(rows, [:left, :left, :right, :right, :right])
 }
 
-fn paddocks(farm: Farm, surveyed: Survey) -> Text {
+pub fn paddocks(farm: Farm, surveyed: Survey) -> Text {
   supplies = supply.trace(farm)
   var rows: List<List<Text>> = [
     ["Paddock", "Result", "Cow, wet", "Cow, dry", "Meter", "Weakest point"],

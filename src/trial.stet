@@ -23,6 +23,7 @@ pub fn of(farm: Farm, today: [Finding], chosen: [Size]) -> Trial {
     survey.of(repairs.apply(farm, chosen)) returns after
       and result.restored == count_turned(today, after.findings, today.size, true)
       and result.lost == count_turned(today, after.findings, today.size, false)
+      and (result.lost == 0) == keeps_passing(today, after.findings)
   }
 
   findings = survey.of(repairs.apply(farm, chosen)).findings
@@ -30,6 +31,7 @@ pub fn of(farm: Farm, today: [Finding], chosen: [Size]) -> Trial {
   for i, before in today {
     invariant restored == count_turned(today, findings, i, true)
     invariant lost == count_turned(today, findings, i, false)
+    invariant (lost == 0) == keeps_passing(today[..i], findings)
 
     if findings[i].passes and not before.passes { restored += 1 }
     if before.passes and not findings[i].passes { lost += 1 }
@@ -41,6 +43,12 @@ pub fn of(farm: Farm, today: [Finding], chosen: [Size]) -> Trial {
     restored,
     lost,
     shortfall: shortfall(farm, findings),
+  }
+}
+
+pub spec fn keeps_passing(before: [Finding], after: [Finding]) -> Bool {
+  every i, finding in before {
+    if finding.passes { after.get(i)?.passes == true }
   }
 }
 
@@ -64,4 +72,9 @@ pub fn rank(farm: Farm, today: [Finding], budget: Dollars) -> List<Trial> {
   parallel
     .map(affordable, repair => of(farm, today, [repair]))
     .sorted_by(trial => (trial.lost, -trial.restored, trial.shortfall, trial.cost.units))
+}
+
+// The lowest is the best buy: the most restored, then the cheapest, then the fewest repairs.
+pub fn Trial.order(self) -> (Int, Int, Int, Int) {
+  (-@restored, @cost.units, @chosen.size, @shortfall)
 }

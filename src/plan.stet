@@ -1,0 +1,77 @@
+// Picks the repairs that restore the most paddocks within a budget.
+import parallel
+import ./choices { allows }
+import ./farm { Dollars, Farm }
+import ./repairs
+import ./survey { Finding }
+import ./trial { Trial }
+
+// `is_certain` says that every choice within the budget was tried.
+pub data Plan { best: Trial, is_certain: Bool }
+
+// A try takes time in proportion to the farm's size, so this keeps the wait to some seconds.
+pub fn usual_tries(farm: Farm) -> Int {
+  parts = farm.posts.size + farm.runs.size + farm.paddocks.sum(paddock => paddock.runs.size)
+  20_000_000.ceil_div(parts + 20)
+}
+
+// Tries every choice, if there are no more than `tries`.
+pub fn pick(farm: Farm, budget: Dollars, tries: Int) -> Plan {
+  // The plan can be paid for, and its figures are its own.
+  claim if succeeds {
+    allows(farm, budget, result.best.chosen)
+      and trial.of(farm, survey.of(farm).findings, result.best.chosen) == result.best
+  }
+
+  // No stock gets out because of it.
+  claim if succeeds {
+    survey.of(repairs.apply(farm, result.best.chosen)) returns after
+      and trial.keeps_passing(survey.of(farm).findings, after.findings)
+  }
+
+  // Nothing else within the budget restores more paddocks, or as many for less.
+  claim if succeeds and result.is_certain {
+    every chosen: List<Size> {
+      if allows(farm, budget, chosen)
+          and trial.of(farm, survey.of(farm).findings, chosen) returns rival {
+        not beats(rival, result.best)
+      }
+    }
+  }
+
+  today = survey.of(farm).findings
+  if choices.all(farm, budget, tries) is some(every_choice) {
+    return Plan { best: best_of(farm, today, budget, every_choice), is_certain: true }
+  }
+
+  singles = List.filled_by(farm.repairs.size, repair => List.filled(1, Size(repair)))
+  Plan { best: best_of(farm, today, budget, singles + [[]]), is_certain: false }
+}
+
+spec fn beats(rival: Trial, best: Trial) -> Bool {
+  rival.lost == 0
+    and (rival.restored > best.restored
+      or (rival.restored == best.restored and rival.cost < best.cost))
+}
+
+// One of the candidates has to be allowed and lose no paddock, as doing nothing does.
+fn best_of(farm: Farm, today: [Finding], budget: Dollars, candidates: [List<Size>]) -> Trial {
+  claim if succeeds {
+    allows(farm, budget, result.chosen)
+      and result.lost == 0
+      and trial.of(farm, today, result.chosen) == result
+  }
+
+  claim if succeeds {
+    every chosen in candidates {
+      if allows(farm, budget, chosen) and trial.of(farm, today, chosen) returns rival {
+        not beats(rival, result)
+      }
+    }
+  }
+
+  allowed = candidates.filter(chosen => choices.is_allowed(farm, budget, chosen))
+  trials = parallel.map(allowed, chosen => trial.of(farm, today, chosen))
+  harmless = trials.filter(tried => tried.lost == 0)
+  harmless.min_by(tried => tried.order()) else panic("doing nothing loses no paddock")
+}

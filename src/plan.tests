@@ -1,0 +1,63 @@
+import ./farm_file
+
+// The energizer is 9,000 V behind 100 ohms. Home passes, and the four other paddocks fail.
+const text = """
+  target 3000
+  cow ohms=500 footing=100/100
+  energizer main shed earth curve=open:9000,25:1800
+  stake earth ohms=100/100
+  run race shed gate metres=2000 ohms-per-km=100
+  run spur shed trig metres=2000 ohms-per-km=500
+  run drain shed pump metres=2000 ohms-per-km=500
+  switch cutout gate bridge open
+  run creek bridge ford metres=1000 ohms-per-km=35 weeds=50/50
+  paddock home race
+  paddock far spur
+  paddock swamp creek
+  paddock east drain
+  paddock west drain
+
+  repair reopen cost=0 close cutout
+  repair spray cost=100 clear creek
+  repair gold-spur cost=150 rewire spur ohms-per-km=1
+  repair new-spur cost=120 rewire spur ohms-per-km=100
+  repair new-drain cost=210 rewire drain ohms-per-km=100
+  repair mow cost=0 clear race
+  """
+
+fn names_picked(farm_text: Str, budget: Dollars) -> Text {
+  farm = farm_file.parse(farm_text)
+  picked = pick(farm, budget, 1000)
+  expect picked.is_certain
+  picked.best.chosen.map(repair => farm.repairs[repair].name).join(" ")
+}
+
+test "it restores the most, for the least, with no needless repair" {
+  expect names_picked(text, 99.99) == ""
+  expect names_picked(text, 100) == "reopen spray"
+  expect names_picked(text, 209.99) == "reopen spray"
+  expect names_picked(text, 220) == "new-drain"
+  expect names_picked(text, 330) == "reopen spray new-drain"
+  expect names_picked(text, 9999) == "reopen spray new-spur new-drain"
+}
+
+test "it won't give up one paddock to restore two" {
+  // Closing the switch livens two paddocks, but their weeds drag down the stony one.
+  trade = """
+    target 3000
+    cow ohms=500 footing=0/0
+    energizer main shed earth curve=open:9000,25:1800
+    stake earth ohms=100/100
+    run race shed gate metres=10 ohms-per-km=35
+    switch cutout shed bridge open
+    run creek bridge ford metres=100 ohms-per-km=35 weeds=20/20
+    paddock stony race footing=700/700
+    paddock east creek
+    paddock west creek
+    repair reopen cost=0 close cutout
+    """
+
+  farm = farm_file.parse(trade)
+  expect trial.of(farm, survey.of(farm).findings, [0]) is Trial { restored: 2, lost: 1, .. }
+  expect names_picked(trade, 100) == ""
+}
