@@ -17,7 +17,7 @@ import ./survey
 data Options {
   file: cli.FileOrDash,  // the farm, or - for standard input
   budget: Dollars?,      // also rank the repairs, and pick the best for this much
-  tries: Tries?,         // about how many choices of repairs to try
+  tries: Tries?,         // try every choice of repairs if there are at most N, or else search
 }
 
 type Tries = Int where it >= 1

@@ -170,3 +170,11 @@ test "it says when there's nothing to buy" with scenarios {
     expect run_command("- --budget -1", input: small_farm).exit_code == 2
   })
 }
+
+test "it says when it didn't try every choice" with scenarios {
+  with_tool(() => {
+    output = run_command("- --budget 1000 --tries 2", input: small_farm + repairs_on_offer).stdout
+    expect output.contains("The best plan found within $1,000.00:\nThere were over 2 choices, so")
+    expect output.contains("It restores 2 paddocks: flat, far.")
+  })
+}

@@ -3,6 +3,7 @@ import parallel
 import ./choices { allows }
 import ./farm { Dollars, Farm }
 import ./repairs
+import ./search
 import ./survey { Finding }
 import ./trial { Trial }
 
@@ -15,7 +16,7 @@ pub fn usual_tries(farm: Farm) -> Int {
   20_000_000.ceil_div(parts + 20)
 }
 
-// Tries every choice, if there are no more than `tries`.
+// Tries every choice, if there are no more than `tries`, and otherwise searches among them.
 pub fn pick(farm: Farm, budget: Dollars, tries: Int) -> Plan {
   // The plan can be paid for, and its figures are its own.
   claim if succeeds {
@@ -44,8 +45,8 @@ pub fn pick(farm: Farm, budget: Dollars, tries: Int) -> Plan {
     return Plan { best: best_of(farm, today, budget, every_choice), is_certain: true }
   }
 
-  singles = List.filled_by(farm.repairs.size, repair => List.filled(1, Size(repair)))
-  Plan { best: best_of(farm, today, budget, singles + [[]]), is_certain: false }
+  proposed = search.propose(farm, today, budget, tries)
+  Plan { best: best_of(farm, today, budget, [proposed]), is_certain: false }
 }
 
 spec fn beats(rival: Trial, best: Trial) -> Bool {
@@ -73,5 +74,5 @@ fn best_of(farm: Farm, today: [Finding], budget: Dollars, candidates: [List<Size
   allowed = candidates.filter(chosen => choices.is_allowed(farm, budget, chosen))
   trials = parallel.map(allowed, chosen => trial.of(farm, today, chosen))
   harmless = trials.filter(tried => tried.lost == 0)
-  harmless.min_by(tried => tried.order()) else panic("doing nothing loses no paddock")
+  harmless.min_by(tried => tried.order()) else panic("some candidate loses no paddock")
 }
