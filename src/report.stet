@@ -50,7 +50,7 @@ pub fn paddocks(farm: Farm, surveyed: Survey) -> Text {
     ])
   }
 
-  passing = surveyed.findings.count(finding => finding.passes)
+  passing = surveyed.findings.count(finding => finding.passes).with_commas()
   unicode.format_table(rows, [:left, :left, :right, :right, :right])
     + "Passing: {passing} of {farm.paddocks.size.with_noun("paddock", "paddocks")}.\n"
 }

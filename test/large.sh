@@ -1,0 +1,46 @@
+#!/bin/sh
+# Runs the built program, $PROGRAM, on farms far larger than any real one.
+set -eu
+
+header() {
+  echo 'target 3000'
+  echo 'cow ohms=500 footing=100/100'
+  echo 'energizer main p0 earth curve=open:9000,25:1800'
+  echo 'stake earth ohms=100/100'
+}
+
+# One line of 100,000 runs comes to 1,000 ohms, so a cow at its end gets 9,000 * 500 / 1,800 volts.
+{
+  header
+  awk 'BEGIN { for (i = 1; i <= 100000; i++) {
+    print "run r" i, "p" i - 1, "p" i, "metres=1 ohms-per-km=10"
+    print "paddock k" i, "r" i
+  } }'
+} | "$PROGRAM" - > out
+grep -q '^k100000  *FAIL  *2,500 V  *2,500 V' out
+grep -qx 'Passing: 70,000 of 100,000 paddocks.' out
+
+# A grid has the most loops that a fence can. This one has 10,000 posts.
+{
+  header
+  awk 'BEGIN { for (i = 0; i < 10000; i++) {
+    wire = "metres=100 ohms-per-km=35 weeds=0.0001/0"
+    if (i % 100 < 99) print "run east" i, "p" i, "p" i + 1, wire
+    if (i < 9900) print "run south" i, "p" i, "p" i + 100, wire
+    if (i < 9900 && i % 100 < 99) print "paddock k" i, "east" i, "south" i
+  } }'
+} | "$PROGRAM" - > out
+grep -qx 'Passing: 9,801 of 9,801 paddocks.' out
+
+# Each of 100 spurs needs its own repair, and spur i's costs i dollars. The cheapest 40 cost $820.
+{
+  header
+  awk 'BEGIN { for (i = 100; i >= 1; i--) {
+    print "run r" i, "p0", "p" i, "metres=2000 ohms-per-km=500"
+    print "paddock k" i, "r" i
+    print "repair fix" i, "cost=" i, "rewire r" i, "ohms-per-km=35"
+  } }'
+} | "$PROGRAM" - --budget 850 --tries 10000 > out
+grep -q '^The best plan found within' out
+grep -q '^It restores 40 paddocks' out
+grep -q '^Total  *\$820.00' out
