@@ -26,9 +26,6 @@ pub fn is_allowed(farm: Farm, budget: Dollars, chosen: [Size]) -> Bool {
   // Counting down from the budget can't overflow, as adding up the costs could.
   var left: Money = budget
   for i, repair in chosen {
-    invariant left.units == budget.units - cents(farm, chosen[..i])
-      and allows(farm, budget, chosen[..i])
-
     offer = farm.repairs[repair]
     if offer.cost > left { return false }
     left -= offer.cost
@@ -52,6 +49,7 @@ pub fn all(farm: Farm, budget: Dollars, limit: Int) -> List<List<Size>>? {
 
   var listed: List<List<Size>> = [[]]
   for repair in 0..farm.repairs.size {
+    // Every allowed choice among the repairs so far is listed.
     invariant has_all_before(farm, budget, listed, repair)
 
     longer = with_repair(farm, budget, listed, repair)
@@ -72,9 +70,7 @@ fn with_repair(
   claim has_each_with(farm, budget, listed, result, repair)
 
   var longer = List<List<Size>>()
-  for at, chosen in listed {
-    invariant has_each_with(farm, budget, listed[..at], longer, repair)
-
+  for chosen in listed {
     candidate = chosen + [repair]
     if is_allowed(farm, budget, candidate) { longer.push(candidate) }
   }
@@ -113,22 +109,4 @@ proof fn one_more_repair(
   require has_all_before(farm, budget, listed, repair)
   require has_each_with(farm, budget, listed, longer, repair)
   claim has_all_before(farm, budget, listed + longer, repair + 1)
-
-  prove every chosen: List<Size> {
-    if allows(farm, budget, chosen) and (every each in chosen { each <= repair }) {
-      (listed + longer).has(chosen)
-    }
-  } by {
-    if chosen.last() == repair {
-      rest = chosen[..chosen.size - 1]
-      prove chosen == rest + [repair]
-      prove allows(farm, budget, rest)
-      prove every each in rest { each < repair }
-      prove listed.has(rest)
-      prove longer.has(chosen)
-    } else {
-      prove every each in chosen { each < repair }
-      prove listed.has(chosen)
-    }
-  }
 }

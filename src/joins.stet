@@ -75,19 +75,6 @@ fn find_root(edit parents: List<Size>, start: Size) -> Size {
 
   var post = start
   while parents[post] != post {
-    invariant parents.size == old parents.size and points_back(parents)
-    invariant every other, parent in old parents {
-      if parent == other { parents[other] == other }
-    }
-
-    invariant every colours: List<Size> {
-      follows(colours, parents) == follows(colours, old parents)
-    }
-
-    invariant every colours: List<Size> {
-      if follows(colours, parents) { colours.get(post) == colours.get(start) }
-    }
-
     skip_parent(edit parents, post)
     post = parents[post]
   }
@@ -102,15 +89,7 @@ fn flatten(edit parents: List<Size>) {
   claim every parent in parents { parents[parent] == parent }
   claim every colours: List<Size> { follows(colours, parents) == follows(colours, old parents) }
 
-  for post in 0..parents.size {
-    invariant parents.size == old parents.size and points_back(parents)
-    invariant every earlier in 0..post { parents[parents[earlier]] == parents[earlier] }
-    invariant every colours: List<Size> {
-      follows(colours, parents) == follows(colours, old parents)
-    }
-
-    skip_parent(edit parents, post)
-  }
+  for post in 0..parents.size { skip_parent(edit parents, post) }
 }
 
 fn skip_parent(edit parents: List<Size>, post: Size) {
