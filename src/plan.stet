@@ -64,6 +64,11 @@ fn best_of(farm: Farm, today: [Finding], budget: Dollars, candidates: [List<Size
   }
 
   claim if succeeds {
+    survey.of(repairs.apply(farm, result.chosen)) returns after
+      and trial.keeps_passing(today, after.findings)
+  }
+
+  claim if succeeds {
     every chosen in candidates {
       if allows(farm, budget, chosen) and trial.of(farm, today, chosen) returns rival {
         not beats(rival, result)
