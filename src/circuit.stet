@@ -9,6 +9,7 @@ import ./curve { Curve }
 import ./farm { Farm, Ground, Run }
 import ./joins
 import ./leaky_wire { Ends, LeakyWire }
+import ./lowest { Spot }
 import ./network { Level, Network }
 import ./supply { Supply }
 
@@ -20,21 +21,30 @@ type Source { curve: Curve, live_siemens: F64 = 0.0, earth_siemens: F64 = 0.0 }
 pub data Output { volts: F64, amps: F64, fence_volts: F64 }
 
 fn Source.output(self, extra_siemens: F64) -> Output {
-  live_siemens = @live_siemens + extra_siemens
-
-  // With no earth there's no circuit, even if nothing leaks.
-  fence_share = if @earth_siemens == 0.0 {
-    0.0
-  } else {
-    @earth_siemens / (@earth_siemens + live_siemens)
-  }
-
-  load = live_siemens * fence_share
+  load = @load(extra_siemens)
   volts = @curve.volts_into(load)
-  Output { volts, amps: volts * load, fence_volts: volts * fence_share }
+  Output { volts, amps: volts * load, fence_volts: volts * @fence_share(extra_siemens) }
+}
+
+// The siemens between the energizer's terminals.
+fn Source.load(self, extra_siemens: F64) -> F64 {
+  (@live_siemens + extra_siemens) * @fence_share(extra_siemens)
+}
+
+fn Source.fence_share(self, extra_siemens: F64) -> F64 {
+  // With no earth there's no circuit, even if nothing leaks.
+  if @earth_siemens == 0.0 { return 0.0 }
+  @earth_siemens / (@earth_siemens + (@live_siemens + extra_siemens))
 }
 
 pub data Cow { body_ohms: F64, footing_ohms: F64 }
+
+// What she draws from a spot, for each volt at the terminal.
+fn Cow.amps(self, level: Level) -> F64 { level.volts / (level.ohms + @body_ohms + @footing_ohms) }
+
+// What she adds to the live side's load. By reciprocity, the terminal supplies the same share of
+// her amps as she gets of its voltage. The rest is what the weeds no longer take.
+fn Cow.siemens(self, level: Level) -> F64 { @amps(level) * level.volts }
 
 // A run that an energizer's live terminal feeds. Its ends are for 1 V at that terminal.
 type LiveRun { source: Size, wire: LeakyWire, ends: Ends }
@@ -114,10 +124,40 @@ pub fn Circuit.meter_volts(self, run: Size, along: F64) -> F64 {
 // The volts across a cow's body while she touches the wire.
 pub fn Circuit.felt_volts(self, run: Size, along: F64, cow: Cow) -> F64 {
   live = @runs[run] else return 0.0
-  Level { volts, ohms } = live.wire.level_at(along, live.ends)
+  level = live.wire.level_at(along, live.ends)
+  @sources[live.source].output(cow.siemens(level)).fence_volts * cow.amps(level) * cow.body_ohms
+}
 
-  // For each volt at the terminal, she draws this. By reciprocity, the terminal supplies the same
-  // share of that as she gets of its voltage. The rest is what the weeds no longer take.
-  amps = volts / (ohms + cow.body_ohms + cow.footing_ohms)
-  @sources[live.source].output(amps * volts).fence_volts * amps * cow.body_ohms
+// Where on a run a cow feels least, and the volts that she feels there.
+pub fn Circuit.weakest_spot(self, run: Size, cow: Cow) -> Spot {
+  lowest.find_with_corners(@corners(run, cow), along => @felt_volts(run, along, cow))
+}
+
+// The spots, in order, at which a cow loads the energizer to a point of its curve. Her shock turns
+// a corner there, and can jump if the curve is steep.
+fn Circuit.corners(self, run: Size, cow: Cow) -> List<F64> {
+  live = @runs[run] else return []
+  source = @sources[live.source]
+
+  // Her load has at most one dip along a run, so it's heaviest at an end.
+  at_start = source.load(cow.siemens(live.ends.from))
+  at_end = source.load(cow.siemens(live.ends.to))
+  at_least = source.load(cow.siemens(live.wire.worst_case(live.ends)))
+  if source.curve.corners_between(at_least, max(at_start, at_end)).is_empty() { return [] }
+
+  lightest = lowest.find(along => live.load_at(along, source, cow))
+  var corners = List<F64>()
+  for (end, heaviest) in [(0.0, at_start), (1.0, at_end)] {
+    for load in source.curve.corners_between(lightest.value, heaviest) {
+      corners.push(
+        lowest.edge(end, lightest.along, along => live.load_at(along, source, cow) >= load)
+      )
+    }
+  }
+
+  corners.sorted_by(along => along)
+}
+
+fn LiveRun.load_at(self, along: F64, source: Source, cow: Cow) -> F64 {
+  source.load(cow.siemens(@wire.level_at(along, @ends)))
 }

@@ -1,3 +1,4 @@
+import random
 import ./farm_file
 
 // The energizer is 9,000 V behind 100 ohms.
@@ -77,4 +78,63 @@ test "a run behind an open switch has no volts, and its weeds take none" {
 
   expect circuit.felt_volts(0, 1.0, cow).is_near(4500.0, 1e-6)
   expect circuit.felt_volts(1, 0.0, cow) == 0.0 and circuit.meter_volts(1, 0.0) == 0.0
+}
+
+// Any size between the two is as likely as any other.
+fn any_size(edit rng: random.Rng, least: F64, most: F64) -> F64 {
+  least * (most / least).pow(rng.float())
+}
+
+// A few runs, from clean and short to far worse than any farm's, on a curve with steps in it.
+fn rough_farm(edit rng: random.Rng) -> Farm {
+  var text =
+    "target 1\ncow ohms=500 footing=0/0\nstake earth ohms={any_size(edit rng, 2.0, 200.0)}/1\n"
+  text += "energizer main p0 earth curve=open:9500"
+  var ohms = any_size(edit rng, 500.0, 5000.0), volts = 9500.0
+  for _ in 0..rng.between(1, 7) {
+    ohms /= any_size(edit rng, 1.001, 3.0)
+    volts /= any_size(edit rng, 1.0, 2.0)
+    text += ",{ohms}:{volts}"
+  }
+
+  for i in 0..rng.between(1, 3) {
+    weeds = if rng.chance(0.3) { 0.0 } else { any_size(edit rng, 0.05, 30.0) }
+    text += "\nrun r{i} p{rng.below(i + 1)} p{rng.below(i + 2)} weeds={weeds}/0"
+    text += " metres={any_size(edit rng, 100.0, 20000.0)} ohms-per-km={any_size(edit rng, 10.0, 2000.0)}"
+  }
+
+  farm_file.parse(text)
+}
+
+fn expect_none_weaker(circuit: Circuit, run: Size, walker: Cow) {
+  weakest = circuit.weakest_spot(run, walker)
+  expect weakest.value == circuit.felt_volts(run, weakest.along, walker)
+  for step in 0..=200 {
+    expect weakest.value <= circuit.felt_volts(run, F64(step) / 200.0, walker) + 0.01
+  }
+}
+
+test "a walk along the run finds no weaker spot, whatever the energizer's curve" {
+  var rng = random.new(each(0..20))
+  for _ in 0..200 {
+    farm = rough_farm(edit rng)
+    circuit = solve(farm, supply.trace(farm), :wet)
+    walker = Cow { body_ohms: 500.0, footing_ohms: any_size(edit rng, 1.0, 1000.0) }
+    for run in 0..farm.runs.size { expect_none_weaker(circuit, run, walker) }
+  }
+}
+
+test "a run has a corner wherever the cow loads the energizer to a point of its curve" {
+  // The ring's middle is behind 1,000 ohms, so the energizer sees from 700 to 1,700 and back.
+  farm = farm_file.parse("""
+    target 3000
+    cow ohms=500 footing=100/100
+    energizer main shed earth curve=2000:9000,1660:8000,1340:7000,600:6000
+    stake earth ohms=100/100
+    run ring shed shed metres=40000 ohms-per-km=100
+    """)
+
+  corners = solve(farm, supply.trace(farm), :wet).corners(0, cow)
+  expect corners.map(along => along.to_fixed(9))
+    == ["0.200000000", "0.400000000", "0.600000000", "0.800000000"]
 }

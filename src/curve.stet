@@ -36,3 +36,8 @@ pub fn Curve.volts_into(self, siemens: F64) -> F64 {
   toward_heavy = (siemens - light.siemens) / (heavy.siemens - light.siemens)
   1.0 / ((1.0 - toward_heavy) / light.volts + toward_heavy / heavy.volts)
 }
+
+// The loads strictly between these two at which the curve turns a corner, lightest first.
+pub fn Curve.corners_between(self, light: F64, heavy: F64) -> List<F64> {
+  @points.filter_map(point => if light < point.siemens < heavy { point.siemens } else { none })
+}

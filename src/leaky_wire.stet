@@ -48,3 +48,11 @@ pub fn LeakyWire.level_at(self, along: F64, ends: Ends) -> Level {
     ohms: ohms_if_ends_held + ohms_of_ends,
   }
 }
+
+// No spot on the wire has fewer volts than this, or more ohms. It's quicker than looking.
+pub fn LeakyWire.worst_case(self, ends: Ends) -> Level {
+  Level {
+    volts: min(ends.from.volts, ends.to.volts) / (@decay / 2.0).cosh(),
+    ohms: max(ends.from.ohms, ends.to.ohms) + @ohms / 4.0,
+  }
+}

@@ -38,6 +38,21 @@ test "it agrees with a ladder of a thousand short pieces" {
   }
 }
 
+test "no spot is worse than the worst case" {
+  wire = LeakyWire(300.0, each(0.0, 0.002, 0.05))
+  ends = Ends {
+    from: Level { volts: 0.9, ohms: 40.0 },
+    to: Level { volts: each(0.3, 0.9, 1.0), ohms: each(0.0, 40.0, 90.0) },
+    mutual_ohms: 0.0,
+  }
+
+  worst = wire.worst_case(ends)
+  for i in 0..=16 {
+    level = wire.level_at(F64(i) / 16.0, ends)
+    expect level.volts >= worst.volts - 1e-12 and level.ohms <= worst.ohms + 1e-9
+  }
+}
+
 test "a wire too weedy for sinh acts as an endless one" {
   // An endless wire of this kind is a load of 50 ohms.
   wire = LeakyWire(5e6, 2000.0)

@@ -1,7 +1,6 @@
 // Finds each paddock's weakest point, and says whether the paddock passes.
 import ./circuit as circuits { Circuit, Cow }
 import ./farm { Farm, Ground, Paddock }
-import ./lowest
 import ./supply
 import ./wiring
 
@@ -69,7 +68,7 @@ fn weakest_in_paddock(circuit: Circuit, paddock: Paddock, cow: Cow) -> Reading {
 }
 
 fn weakest_on_run(circuit: Circuit, run: Size, cow: Cow) -> Reading {
-  spot = lowest.find(along => circuit.felt_volts(run, along, cow))
+  spot = circuit.weakest_spot(run, cow)
   Reading { volts: whole_volts(spot.value), run, along: spot.along }
 }
 

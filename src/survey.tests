@@ -66,3 +66,19 @@ test "joined energizers get no survey" {
     "{race}\nenergizer solar gate rod curve=500:4000",
   ) fails wiring.Refusal.joined(_, _, _)
 }
+
+test "a paddock fails at a narrow dip that a steep curve makes" {
+  // Where the cow, the wire and the stake come to 983 ohms, she gets 3,249 * 500 / 983 volts. A
+  // scan of the whole ring stepped over that spot, and found nothing under 1,990 V.
+  farm = farm_file.parse("""
+    target 1800
+    cow ohms=500 footing=133/133
+    energizer main shed earth curve=open:9500,1133:5998,983:3249,573:3199
+    stake earth ohms=7/7
+    run ring shed shed metres=31000 ohms-per-km=140
+    paddock home ring
+    """)
+
+  finding = of(farm).findings[0]
+  expect finding.wet.volts == 1652 and finding.dry.volts == 1652 and not finding.passes
+}
