@@ -124,6 +124,26 @@ test "a walk along the run finds no weaker spot, whatever the energizer's curve"
   }
 }
 
+test "a run with two dips needs more than a scan of four steps" {
+  // A weedy run in a ring with a thin one. Its far end is a dip, but there's a deeper one before
+  // it.
+  farm = farm_file.parse("""
+    target 3000
+    cow ohms=500 footing=0/0
+    energizer main shed earth curve=open:9500,335:8774
+    stake earth ohms=56/56
+    run weedy shed gate metres=10000 ohms-per-km=1060 weeds=0.164/0
+    run thin shed gate metres=10000 ohms-per-km=2570
+    """)
+
+  circuit = solve(farm, supply.trace(farm), :wet)
+  walker = Cow { body_ohms: 500.0, footing_ohms: 2.0 }
+  quarters = [0.0, 0.25, 0.5, 0.75, 1.0].map(along => circuit.felt_volts(0, along, walker))
+  expect quarters.reversed().is_sorted()
+  expect circuit.weakest_spot(0, walker).value < quarters[4] - 5.0
+  expect_none_weaker(circuit, 0, walker)
+}
+
 test "a run has a corner wherever the cow loads the energizer to a point of its curve" {
   // The ring's middle is behind 1,000 ohms, so the energizer sees from 700 to 1,700 and back.
   farm = farm_file.parse("""

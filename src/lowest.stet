@@ -3,6 +3,8 @@
 pub data Spot { along: F64, value: F64 }
 
 // Between its corners, a cow's shock has very few dips, so a coarse scan lands near each of them.
+// It takes a weedy run of thousands of ohms to have two. On the worst such runs that a search could
+// find, 4 steps read 7 V too high, and 8 steps about 1 V.
 const steps = 8
 const precision = 1e-6
 
@@ -94,6 +96,12 @@ test "finds a dip wherever it is" {
 test "finds the deeper of two dips, though the scan is lower at the other" {
   spot = find(x => min((x - 0.25).abs(), (x - 0.7).abs() - 0.01))
   expect spot.along.is_near(0.7, precision)
+}
+
+test "finds a dip in a slope if it's just wider than an eighth" {
+  bottom = F64(each(5..=95)) / 100.0
+  spot = find(x => x / 100.0 - max(0.07 - (x - bottom).abs(), 0.0) * 100.0)
+  expect spot.along.is_near(bottom, precision)
 }
 
 expect find(_ => 0.0) == Spot { along: 0.0, value: 0.0 }
