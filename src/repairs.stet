@@ -1,15 +1,25 @@
 // What repairs do to a farm. A choice of repairs is a list of their positions in `Farm.repairs`.
 import ./farm { Change, Farm, Money, WetDry }
+import ./effects
 import ./wiring
 
 // Returns the farm as it would be after these repairs, with none left on offer.
 pub fn apply(farm: Farm, chosen: [Size]) -> Farm {
+  claim effects.are_all_made(farm, chosen, result)
+
   var repaired = Farm { ..farm, repairs: [] }
-  for repair in chosen { make(edit repaired, farm.repairs[repair].change) }
+  for at, repair in chosen {
+    invariant effects.are_all_made(farm, chosen[..at], repaired)
+
+    make(edit repaired, farm.repairs[repair].change)
+  }
+
   repaired
 }
 
 fn make(edit farm: Farm, change: Change) {
+  claim effects.is_made(old farm, change, farm)
+
   match change {
     :clear(runs) => for run in runs { farm.runs[run].weeds = WetDry { wet: 0.0, dry: 0.0 } }
     :rewire(runs, ohms_per_km) => for run in runs { farm.runs[run].ohms_per_km = ohms_per_km }

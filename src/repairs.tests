@@ -52,3 +52,41 @@ test "only two new wires for one run, or two new energizers for one fence, are a
   offers = farm_file.parse(today + "repair a cost=1 {a}\nrepair b cost=1 {b}").repairs
   expect are_alternatives(offers[0].change, offers[1].change) == expected
 }
+
+test "a repair of several runs changes each of them" {
+  farm = farm_file.parse(
+    today + """
+      repair spray cost=1 clear race creek
+      repair renew cost=1 rewire creek race ohms-per-km=11
+      """
+  )
+
+  expect apply(farm, [0])
+    == farm_file.parse(today.replace(" weeds=3/1", "").replace(" weeds=5/2", ""))
+  expect apply(farm, [1])
+    == farm_file.parse(today.replace("km=35", "km=11").replace("km=90", "km=11"))
+}
+
+const actions = [
+  "clear race",
+  "clear creek race",
+  "rewire race ohms-per-km=11",
+  "rewire creek ohms-per-km=12",
+  "rewire creek race ohms-per-km=13",
+  "close cutout",
+  "replace main curve=500:8000",
+  "replace main curve=500:9000",
+  "replace solar curve=500:5000",
+  "stake earth ohms=30/90",
+  "run shed ford metres=950 ohms-per-km=11",
+]
+
+test "two repairs are alternatives just when their order would matter" {
+  for a in actions {
+    for b in actions.filter(other => other != a) {
+      farm = farm_file.parse(today + "repair a cost=1 {a}\nrepair b cost=1 {b}")
+      expect are_alternatives(farm.repairs[0].change, farm.repairs[1].change)
+        == (apply(farm, [0, 1]) != apply(farm, [1, 0]))
+    }
+  }
+}
