@@ -41,11 +41,56 @@ pub fn are_alternatives(a: Change, b: Change) -> Bool {
   a is :rewire(first, _) and b is :rewire(second, _) and first.any(run => second.has(run))
 }
 
+// Says that the wiring is safe today, and would be after any of the repairs, whatever they cost.
+pub spec fn stays_safe(farm: Farm) -> Bool {
+  wiring.is_safe(farm) and every chosen: List<Size> {
+    if apply(farm, chosen) returns after { wiring.is_safe(after) }
+  }
+}
+
 // Checks today's wiring, and then that with every proposed run in place. Taking wire away joins
 // nothing, so after this, any choice of repairs is safe.
 pub fn check_wiring(farm: Farm) {
-  claim if succeeds { wiring.is_safe(farm) }
+  claim succeeds == stays_safe(farm)
 
   wiring.check(farm)
-  wiring.check(apply(farm, List.filled_by(farm.repairs.size, repair => repair)))
+  everything: List<Size> = List.filled_by(farm.repairs.size, repair => repair)
+  fullest = apply(farm, everything)
+  wiring.check(fullest)
+  prove every chosen: List<Size> {
+    if apply(farm, chosen) returns after { wiring.is_safe(after) }
+  } by {
+    if apply(farm, chosen) returns after {
+      fewer_repairs_are_safe(farm, everything, fullest, chosen, after)
+    }
+  }
+}
+
+proof fn fewer_repairs_are_safe(
+  farm: Farm,
+  everything: [Size],
+  fullest: Farm,
+  chosen: [Size],
+  after: Farm,
+) {
+  require everything.size == farm.repairs.size, every i, repair in everything { repair == i }
+  require effects.are_all_made(farm, everything, fullest), effects.are_all_made(farm, chosen, after)
+  require wiring.is_safe(fullest)
+  claim wiring.is_safe(after)
+
+  prove every repair in chosen {
+    if repair < farm.repairs.size { everything[repair] == repair }
+  }
+
+  prove every repair in chosen {
+    if effects.change_of(farm, repair) is some(:run(run)) {
+      any other in effects.new_runs(farm, everything) { other.ends == run.ends }
+    }
+  }
+
+  prove every run in effects.new_runs(farm, chosen) {
+    any other in effects.new_runs(farm, everything) { other.ends == run.ends }
+  }
+
+  wiring.less_wire_is_safe(after, fullest)
 }

@@ -90,3 +90,18 @@ test "two repairs are alternatives just when their order would matter" {
     }
   }
 }
+
+test "two proposed runs that only join energizers together are refused" {
+  half = today + """
+    run spare barn barn metres=5 ohms-per-km=35
+    repair east cost=1 run shed barn metres=950 ohms-per-km=11
+
+    """
+
+  check_wiring(farm_file.parse(half))
+  farm = farm_file.parse(half + "repair west cost=1 run barn rod metres=950 ohms-per-km=11")
+  expect check_wiring(farm) fails wiring.Refusal.joined("main", "solar", [
+    "run east (proposed)",
+    "run west (proposed)",
+  ])
+}

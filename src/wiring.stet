@@ -60,6 +60,30 @@ pub fn check(farm: Farm) {
   }
 }
 
+pub proof fn less_wire_is_safe(less: Farm, more: Farm) {
+  require is_safe(more)
+  require less.energizers.size == more.energizers.size
+  require every i, energizer in less.energizers {
+    energizer.live == more.energizers[i].live and energizer.earth == more.energizers[i].earth
+  }
+
+  require every run in less.runs {
+    any other in more.runs { other.ends == run.ends }
+  }
+
+  require every switch in less.switches {
+    any other in more.switches { other.ends == switch.ends }
+  }
+
+  claim is_safe(less)
+
+  prove every a: Size {
+    every b: Size {
+      if are_wired(less, a, b) { are_wired(more, a, b) }
+    }
+  }
+}
+
 fn all_links(farm: Farm) -> List<Link> {
   farm.runs.map(run => run.ends) + farm.switches.map(switch => switch.ends)
 }
