@@ -51,8 +51,15 @@ type LiveRun { source: Size, wire: LeakyWire, ends: Ends }
 
 pub type Circuit { sources: List<Source>, runs: List<LiveRun?> }
 
+pub spec fn Circuit.is_live(self, run: Int) -> Bool { @runs.get(run) is some(some(_)) }
+
 // The farm has to pass `wiring.check`, and `supplies` is its trace.
 pub fn solve(farm: Farm, supplies: [Supply], ground: Ground) -> Circuit {
+  claim every i: Size {
+    result.is_live(i)
+      == (farm.runs.get(i) is some(run) and supplies.get(run.ends.from) is some(:live(_)))
+  }
+
   // A closed switch has no resistance, so the posts on its two sides are one node.
   node_of = joins.groups(farm.posts.size, supply.closed_switches(farm))
   wires = farm.runs.map(run => wire_of(run, ground))
@@ -86,7 +93,11 @@ pub fn solve(farm: Farm, supplies: [Supply], ground: Ground) -> Circuit {
     mutual_ohms = solution.mutual_ohms(from, to)
     ends = Ends { from: solution.levels[from], to: solution.levels[to], mutual_ohms }
     runs.push(
-      if supplies[from] is :live(source) { LiveRun { source, wire: wires[i], ends } } else { none }
+      if supplies[run.ends.from] is :live(source) {
+        LiveRun { source, wire: wires[i], ends }
+      } else {
+        none
+      }
     )
   }
 
@@ -130,6 +141,9 @@ pub fn Circuit.felt_volts(self, run: Size, along: F64, cow: Cow) -> F64 {
 
 // Where on a run a cow feels least, and the volts that she feels there.
 pub fn Circuit.weakest_spot(self, run: Size, cow: Cow) -> Spot {
+  claim @is_live(run) or result.value == 0.0
+
+  if @runs[run] is none { return Spot { along: 0.0, value: 0.0 } }
   lowest.find_with_corners(@corners(run, cow), along => @felt_volts(run, along, cow))
 }
 

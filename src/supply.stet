@@ -17,10 +17,17 @@ pub spec fn is_cut_off(farm: Farm, post: Int) -> Bool {
   }
 }
 
+pub spec fn is_powered(farm: Farm, post: Int) -> Bool {
+  any energizer in farm.energizers { are_connected(farm, energizer.live, post) }
+}
+
 // Returns each post's supply. In wiring that passes `wiring.check`, no post has two.
 pub fn trace(farm: Farm) -> List<Supply> {
   claim result.size == farm.posts.size
   claim every post, supply in result { (supply is :dead) == is_cut_off(farm, post) }
+  claim every post, supply in result {
+    if supply is :live(_) { is_powered(farm, post) }
+  }
 
   group_of = connected_groups(farm)
   var of_group: List<Supply> = List.filled(group_of.size, :dead)
@@ -33,6 +40,12 @@ pub fn trace(farm: Farm) -> List<Supply> {
     invariant every group, supply in of_group {
       (supply is :dead) == every earlier in farm.energizers[..i] {
         group_of[earlier.live] != group and group_of[earlier.earth] != group
+      }
+    }
+
+    invariant every group, supply in of_group {
+      if supply is :live(source) {
+        source < i and group_of[farm.energizers[source].live] == group
       }
     }
 
@@ -57,6 +70,7 @@ pub data DeadRun { run: Size, behind: List<Size> }
 
 pub fn dead_runs(farm: Farm) -> List<DeadRun> {
   // A run is listed once if it's cut off, and not at all if it isn't.
+  claim every dead in result { dead.run < farm.runs.size }
   claim every i, run in farm.runs {
     result.count(dead => dead.run == i) == if is_cut_off(farm, run.ends.from) { 1 } else { 0 }
   }

@@ -23,9 +23,36 @@ pub fn Survey.circuit(self, ground: Ground) -> read Circuit {
 pub fn of(farm: Farm) -> Survey {
   claim succeeds == wiring.is_safe(farm)
   claim if succeeds {
+    identical(result.wet, circuits.solve(farm, supply.trace(farm), :wet))
+      and identical(result.dry, circuits.solve(farm, supply.trace(farm), :dry))
+  }
+
+  claim if succeeds {
     result.findings.size == farm.paddocks.size and every i, paddock in farm.paddocks {
       result.findings[i].passes
         == (holds(farm, paddock, result.wet, :wet) and holds(farm, paddock, result.dry, :dry))
+    }
+  }
+
+  // The readings that are shown are the weakest, and the verdict is theirs.
+  claim if succeeds {
+    every i, paddock in farm.paddocks {
+      finding = result.findings[i]
+      is_weakest(finding.wet, farm, paddock, result.wet, :wet)
+        and is_weakest(finding.dry, farm, paddock, result.dry, :dry)
+        and finding.passes
+          == (finding.wet.volts >= farm.target_volts and finding.dry.volts >= farm.target_volts)
+    }
+  }
+
+  // Nobody is told to trust a paddock that has a stretch of wire with no power.
+  claim if succeeds {
+    every i, paddock in farm.paddocks {
+      if result.findings[i].passes {
+        every run in paddock.runs {
+          farm.runs.get(run) is some(wire) and supply.is_powered(farm, wire.ends.from)
+        }
+      }
     }
   }
 
@@ -43,8 +70,29 @@ spec fn holds(farm: Farm, paddock: Paddock, circuit: Circuit, ground: Ground) ->
   every run in paddock.runs { weakest_on_run(circuit, run, cow).volts >= farm.target_volts }
 }
 
+// Says that the reading is from one of the paddock's runs, and that none of them has a lower one.
+spec fn is_weakest(
+  reading: Reading,
+  farm: Farm,
+  paddock: Paddock,
+  circuit: Circuit,
+  ground: Ground,
+) -> Bool {
+  cow = Cow { body_ohms: farm.cow_ohms, footing_ohms: paddock.footing.on(ground) }
+  paddock.runs.has(reading.run)
+    and identical(reading, weakest_on_run(circuit, reading.run, cow))
+    and every run in paddock.runs { reading.volts <= weakest_on_run(circuit, run, cow).volts }
+}
+
 fn assess(farm: Farm, paddock: Paddock, wet: Circuit, dry: Circuit) -> Finding {
   claim result.passes == (holds(farm, paddock, wet, :wet) and holds(farm, paddock, dry, :dry))
+  claim is_weakest(result.wet, farm, paddock, wet, :wet)
+  claim is_weakest(result.dry, farm, paddock, dry, :dry)
+  claim result.passes
+    == (result.wet.volts >= farm.target_volts and result.dry.volts >= farm.target_volts)
+  claim if result.passes {
+    every run in paddock.runs { wet.is_live(run) }
+  }
 
   in_wet = weakest_in_paddock(wet, paddock, Cow {
     body_ohms: farm.cow_ohms,
@@ -61,13 +109,16 @@ fn assess(farm: Farm, paddock: Paddock, wet: Circuit, dry: Circuit) -> Finding {
 
 fn weakest_in_paddock(circuit: Circuit, paddock: Paddock, cow: Cow) -> Reading {
   claim every run in paddock.runs { result.volts <= weakest_on_run(circuit, run, cow).volts }
-  claim any run in paddock.runs { result.volts == weakest_on_run(circuit, run, cow).volts }
+  claim paddock.runs.has(result.run) and identical(result, weakest_on_run(circuit, result.run, cow))
 
   readings = paddock.runs.map(run => weakest_on_run(circuit, run, cow))
   readings.min_by(reading => reading.volts) else panic("a paddock has a run")
 }
 
 fn weakest_on_run(circuit: Circuit, run: Size, cow: Cow) -> Reading {
+  claim result.run == run
+  claim circuit.is_live(run) or result.volts == 0
+
   spot = circuit.weakest_spot(run, cow)
   Reading { volts: whole_volts(spot.value), run, along: spot.along }
 }

@@ -82,3 +82,19 @@ test "a paddock fails at a narrow dip that a steep curve makes" {
   finding = of(farm).findings[0]
   expect finding.wet.volts == 1652 and finding.dry.volts == 1652 and not finding.passes
 }
+
+test "volts are rounded down, after a microvolt's allowance" {
+  expect [2999.9, 2999.99999, 2999.9999999, 3000.9, 0.0].map(whole_volts)
+    == [2999, 2999, 3000, 3000, 0]
+}
+
+test "each reading is from its own ground, though the weakest run differs" {
+  finding = findings_of(1, """
+    run weedy shed gate metres=2000 ohms-per-km=100 weeds=20/0
+    run thin shed trig metres=2000 ohms-per-km=150
+    stake earth ohms=100/100
+    paddock home thin weedy
+    """)[0]
+
+  expect finding.wet.run == 0 and finding.dry == Reading { volts: 4090, run: 1, along: 1.0 }
+}
