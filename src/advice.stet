@@ -1,5 +1,6 @@
 // Words what to spend a budget on.
 import unicode
+import ./choices
 import ./farm { Dollars, Farm, Money }
 import ./plan
 import ./repairs
@@ -33,7 +34,7 @@ fn ranking(farm: Farm, today: [Finding], budget: Dollars) -> Text {
       + unicode.format_table(rows, [:right, :left, :right, :right, :right, :right])
   }
 
-  too_dear = farm.repairs.filter(repair => repair.cost > budget).map(repair => repair.name)
+  too_dear = choices.by_price(farm, budget).over.map(repair => farm.repairs[repair].name)
   if not too_dear.is_empty() { text += "Over the budget: {too_dear.join(", ")}.\n" }
   text
 }

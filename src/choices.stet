@@ -39,6 +39,30 @@ pub fn is_allowed(farm: Farm, budget: Dollars, chosen: [Size]) -> Bool {
   true
 }
 
+// The repairs that the budget would cover by themselves, and the rest.
+pub data ByPrice { within: List<Size> = [], over: List<Size> = [] }
+
+pub fn by_price(farm: Farm, budget: Dollars) -> ByPrice {
+  claim every i, repair in farm.repairs {
+    result.within.count(listed => listed == i) == Int(repair.cost <= budget)
+      and result.over.count(listed => listed == i) == Int(repair.cost > budget)
+  }
+
+  var split = ByPrice {}
+  for at, repair in farm.repairs {
+    invariant every listed in split.within { listed < at }
+    invariant every listed in split.over { listed < at }
+    invariant every i in 0..at {
+      split.within.count(listed => listed == i) == Int(farm.repairs[i].cost <= budget)
+        and split.over.count(listed => listed == i) == Int(farm.repairs[i].cost > budget)
+    }
+
+    if repair.cost <= budget { split.within.push(at) } else { split.over.push(at) }
+  }
+
+  split
+}
+
 // Lists every choice that's allowed, or returns none if there are more than `limit`.
 pub fn all(farm: Farm, budget: Dollars, limit: Int) -> List<List<Size>>? {
   claim if result is some(listed) {

@@ -178,3 +178,14 @@ test "it says when it didn't try every choice" with scenarios {
     expect output.contains("It restores 2 paddocks: flat, far.")
   })
 }
+
+test "a repair that costs just the budget is ranked, and one cent more is over it" {
+  at_cost = answer(small_farm + repairs_on_offer, 89.50)
+  expect at_cost.contains("1  swamp-stake  $89.50")
+    and at_cost.contains("Over the budget: renew.\n")
+
+  cent_short = answer(small_farm + repairs_on_offer, 89.49)
+  expect cent_short.contains("Over the budget: swamp-stake, renew.\n")
+  expect cent_short.count("swamp-stake") == 1
+  expect not answer(small_farm + repairs_on_offer, 2000).contains("Over the budget")
+}

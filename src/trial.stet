@@ -1,6 +1,7 @@
 // Tries a choice of repairs by solving the whole farm again. Their effects can't be added up: two
 // may only work together, and one can make things worse, as closing a switch onto weeds does.
 import parallel
+import ./choices
 import ./farm { Dollars, Farm, Money }
 import ./repairs
 import ./survey { Finding }
@@ -15,8 +16,11 @@ pub data Trial {
 
 // `today` is the farm's own findings. Fails with a `wiring.Refusal` if the result isn't safe.
 pub fn of(farm: Farm, today: [Finding], chosen: [Size]) -> Trial {
+  claim if repairs.stays_safe(farm) { succeeds }
   claim if succeeds {
-    result.chosen == chosen and result.cost == repairs.price(farm, chosen)
+    result.chosen == chosen
+      and result.cost == repairs.price(farm, chosen)
+      and result.cost.units == choices.cents(farm, chosen)
   }
 
   claim if succeeds {
@@ -24,6 +28,7 @@ pub fn of(farm: Farm, today: [Finding], chosen: [Size]) -> Trial {
       and result.restored == count_turned(today, after.findings, today.size, true)
       and result.lost == count_turned(today, after.findings, today.size, false)
       and (result.lost == 0) == keeps_passing(today, after.findings)
+      and result.shortfall == after.findings.sum(finding => volts_short(farm, finding))
   }
 
   findings = survey.of(repairs.apply(farm, chosen)).findings
@@ -46,6 +51,18 @@ pub fn of(farm: Farm, today: [Finding], chosen: [Size]) -> Trial {
   }
 }
 
+// Tries them side by side, on all the cores.
+pub fn of_each(farm: Farm, today: [Finding], candidates: [List<Size>]) -> List<Trial> {
+  claim if repairs.stays_safe(farm) { succeeds }
+  claim if succeeds {
+    result.size == candidates.size and every i, chosen in candidates {
+      result[i].chosen == chosen and of(farm, today, chosen) == result[i]
+    }
+  }
+
+  parallel.map(candidates, chosen => of(farm, today, chosen))
+}
+
 pub spec fn keeps_passing(before: [Finding], after: [Finding]) -> Bool {
   every i, finding in before {
     if finding.passes { after.get(i)?.passes == true }
@@ -57,21 +74,65 @@ spec fn count_turned(before: [Finding], after: [Finding], size: Int, passes: Boo
   range_list(0, size).count(i => before.get(i)?.passes != passes and after.get(i)?.passes == passes)
 }
 
+spec fn volts_short(farm: Farm, finding: Finding) -> Int {
+  max(0, max(farm.target_volts - finding.wet.volts, farm.target_volts - finding.dry.volts))
+}
+
 pub fn shortfall(farm: Farm, findings: [Finding]) -> Int {
+  claim result == findings.sum(finding => volts_short(farm, finding))
+
   findings.sum(finding => max(farm.target_volts - min(finding.wet.volts, finding.dry.volts), 0))
 }
 
 // Tries each repair within the budget by itself. Those that lose no paddock come first. Then they
 // go by most restored, least shortfall and least cost.
 pub fn rank(farm: Farm, today: [Finding], budget: Dollars) -> List<Trial> {
-  var affordable = List<Size>()
-  for i, repair in farm.repairs {
-    if repair.cost <= budget { affordable.push(i) }
+  claim if repairs.stays_safe(farm) { succeeds }
+  claim if succeeds {
+    every alone in result {
+      alone.chosen.size == 1 and of(farm, today, alone.chosen) == alone
+    }
   }
 
-  parallel
-    .map(affordable, repair => of(farm, today, [repair]))
-    .sorted_by(trial => (trial.lost, -trial.restored, trial.shortfall, trial.cost.units))
+  claim if succeeds {
+    every i, repair in farm.repairs {
+      result.count(alone => alone.chosen == [i]) == if repair.cost <= budget { 1 } else { 0 }
+    }
+  }
+
+  claim if succeeds {
+    every later in 0..result.size {
+      every earlier in 0..later { not outranks(result[later], result[earlier]) }
+    }
+  }
+
+  affordable = choices.by_price(farm, budget).within
+  trials = of_each(farm, today, affordable.map(repair => [repair]))
+  prove trials.size == affordable.size
+    and every at, alone in trials { alone.chosen == [affordable[at]] }
+  prove every i in 0..farm.repairs.size {
+    trials.count(alone => alone.chosen == [i]) == affordable.count(repair => repair == i)
+  } by {
+    same_count(trials, affordable, i)
+  }
+
+  trials.sorted_by(trial => (trial.lost, -trial.restored, trial.shortfall, trial.cost.units))
+}
+
+proof fn same_count(trials: [Trial], offers: [Size], i: Size) {
+  require trials.size == offers.size, every at, alone in trials { alone.chosen == [offers[at]] }
+  claim trials.count(alone => alone.chosen == [i]) == offers.count(repair => repair == i)
+
+  if trials.size > 0 {
+    same_count(trials[..trials.size - 1], offers[..offers.size - 1], i)
+  }
+}
+
+spec fn outranks(a: Trial, b: Trial) -> Bool {
+  if a.lost != b.lost { return a.lost < b.lost }
+  if a.restored != b.restored { return a.restored > b.restored }
+  if a.shortfall != b.shortfall { return a.shortfall < b.shortfall }
+  a.cost < b.cost
 }
 
 // The lowest is the best buy: the most restored, then the cheapest, then the fewest repairs.

@@ -36,3 +36,17 @@ test "the ranking has what restores first, what does harm last, and nothing over
   expect ranked.map(trial => farm.repairs[trial.chosen[0]].name)
     == ["renew", "patch", "spray", "reopen"]
 }
+
+test "of repairs that do the same, the cheapest ranks first" {
+  farm = farm_file.parse(
+    text + """
+
+      repair renew-too cost=499.99 rewire spur ohms-per-km=100
+      repair mow cost=99.99 clear race
+      """
+  )
+
+  ranked = rank(farm, survey.of(farm).findings, 500)
+  expect ranked.map(trial => farm.repairs[trial.chosen[0]].name)
+    == ["renew-too", "renew", "patch", "mow", "spray", "reopen"]
+}
