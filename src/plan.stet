@@ -1,5 +1,4 @@
 // Picks the repairs that restore the most paddocks within a budget.
-import parallel
 import ./choices { allows }
 import ./farm { Dollars, Farm }
 import ./repairs
@@ -18,6 +17,8 @@ pub fn usual_tries(farm: Farm) -> Int {
 
 // Tries every choice, if there are no more than `tries`, and otherwise searches among them.
 pub fn pick(farm: Farm, budget: Dollars, tries: Int) -> Plan {
+  claim if repairs.stays_safe(farm) { succeeds }
+
   // The plan can be paid for, and its figures are its own.
   claim if succeeds {
     allows(farm, budget, result.best.chosen)
@@ -30,7 +31,7 @@ pub fn pick(farm: Farm, budget: Dollars, tries: Int) -> Plan {
       and trial.keeps_passing(survey.of(farm).findings, after.findings)
   }
 
-  // Nothing else within the budget restores more paddocks, or as many for less.
+  // Nothing else within the budget restores more paddocks, or as many for less, or wins the tie.
   claim if succeeds and result.is_certain {
     every chosen: List<Size> {
       if allows(farm, budget, chosen)
@@ -50,13 +51,16 @@ pub fn pick(farm: Farm, budget: Dollars, tries: Int) -> Plan {
 }
 
 spec fn beats(rival: Trial, best: Trial) -> Bool {
-  rival.lost == 0
-    and (rival.restored > best.restored
-      or (rival.restored == best.restored and rival.cost < best.cost))
+  if rival.lost > 0 { return false }
+  if rival.restored != best.restored { return rival.restored > best.restored }
+  if rival.cost != best.cost { return rival.cost < best.cost }
+  if rival.chosen.size != best.chosen.size { return rival.chosen.size < best.chosen.size }
+  rival.shortfall < best.shortfall
 }
 
 // One of the candidates has to be allowed and lose no paddock, as doing nothing does.
 fn best_of(farm: Farm, today: [Finding], budget: Dollars, candidates: [List<Size>]) -> Trial {
+  claim if repairs.stays_safe(farm) { succeeds }
   claim if succeeds {
     allows(farm, budget, result.chosen)
       and result.lost == 0
@@ -77,7 +81,7 @@ fn best_of(farm: Farm, today: [Finding], budget: Dollars, candidates: [List<Size
   }
 
   allowed = candidates.filter(chosen => choices.is_allowed(farm, budget, chosen))
-  trials = parallel.map(allowed, chosen => trial.of(farm, today, chosen))
+  trials = trial.of_each(farm, today, allowed)
   harmless = trials.filter(tried => tried.lost == 0)
   harmless.min_by(tried => tried.order()) else panic("some candidate loses no paddock")
 }

@@ -61,3 +61,16 @@ test "it won't give up one paddock to restore two" {
   expect trial.of(farm, survey.of(farm).findings, [0]) is Trial { restored: 2, lost: 1, .. }
   expect names_picked(trade, 100) == ""
 }
+
+test "of plans that restore as many for the same cost, the one with fewest repairs wins" {
+  // Reopening and spraying the swamp costs as much, and would leave less shortfall.
+  expect names_picked(text.replace("cost=120", "cost=100"), 100) == "new-spur"
+}
+
+test "after that, the one that leaves least shortfall wins, wherever it's listed" {
+  // Either wire restores far, and neither restores stony.
+  farm = text.cut_text("repair reopen").0 + "paddock stony spur footing=2000/2000\n"
+  thin = "repair thin cost=120 rewire spur ohms-per-km=200\n"
+  thick = "repair thick cost=120 rewire spur ohms-per-km=100\n"
+  expect names_picked(farm + each(thin + thick, thick + thin), 120) == "thick"
+}

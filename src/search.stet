@@ -3,9 +3,9 @@
 // It steps from a choice to its neighbours, which have one repair more or one fewer. Choices wait
 // their turn in bands of similar cost, and it sweeps from the cheapest band to the dearest, taking
 // the most promising of each. So one big purchase can't crowd out several small ones that do more.
-import parallel
 import ./choices
 import ./farm { Dollars, Farm, Money }
+import ./repairs
 import ./survey { Finding }
 import ./trial { Trial }
 
@@ -20,6 +20,8 @@ type Search {
 
 // It always finishes a sweep, so it may go over `tries`.
 pub fn propose(farm: Farm, today: [Finding], budget: Dollars, tries: Int) -> List<Size> {
+  claim if repairs.stays_safe(farm) { succeeds }
+
   nothing = trial.of(farm, today, [])
   var search = Search { farm, today, budget, best: nothing }
   search.tried.add([])
@@ -34,6 +36,9 @@ pub fn propose(farm: Farm, today: [Finding], budget: Dollars, tries: Int) -> Lis
 }
 
 fn Search.sweep(edit self) {
+  claim if repairs.stays_safe(old @farm) { succeeds }
+  claim identical(@farm, old @farm)
+
   var band = 0
   while band < @bands.size {
     // Stay in a band for as long as each step leads to something more promising.
@@ -49,6 +54,9 @@ fn Search.sweep(edit self) {
 
 // Goes on until no neighbour beats the best plan, which leaves it with no needless repair.
 fn Search.polish(edit self) {
+  claim if repairs.stays_safe(old @farm) { succeeds }
+  claim identical(@farm, old @farm)
+
   loop {
     before = copy @best.chosen
     @explore(before)
@@ -57,13 +65,16 @@ fn Search.polish(edit self) {
 }
 
 fn Search.explore(edit self, from: [Size]) {
+  claim if repairs.stays_safe(old @farm) { succeeds }
+  claim identical(@farm, old @farm)
+
   var fresh = List<List<Size>>()
   for repair in 0..@farm.repairs.size {
     chosen = toggled(from, repair)
     if choices.is_allowed(@farm, @budget, chosen) and @tried.add(chosen) { fresh.push(chosen) }
   }
 
-  trials = parallel.map(fresh, chosen => trial.of(@farm, @today, chosen))
+  trials = trial.of_each(@farm, @today, fresh)
   for tried in take trials { @record(tried) }
 }
 
