@@ -63,6 +63,29 @@ pub fn by_price(farm: Farm, budget: Dollars) -> ByPrice {
   split
 }
 
+// Says that the budget allows more than `limit` different choices.
+pub spec fn are_more_than(farm: Farm, budget: Dollars, limit: Int) -> Bool {
+  any listed: List<List<Size>> {
+    listed.size > limit and are_distinct_choices(farm, budget, listed)
+  }
+}
+
+spec fn are_distinct_choices(farm: Farm, budget: Dollars, listed: [List<Size>]) -> Bool {
+  (every chosen in listed { allows(farm, budget, chosen) }) and are_distinct(listed)
+}
+
+spec fn are_distinct(listed: [List<Size>]) -> Bool {
+  every i in 0..listed.size {
+    every j in 0..i { listed[j] != listed[i] }
+  }
+}
+
+spec fn are_before(listed: [List<Size>], end: Int) -> Bool {
+  every chosen in listed {
+    every repair in chosen { repair < end }
+  }
+}
+
 // Lists every choice that's allowed, or returns none if there are more than `limit`.
 pub fn all(farm: Farm, budget: Dollars, limit: Int) -> List<List<Size>>? {
   claim if result is some(listed) {
@@ -71,15 +94,27 @@ pub fn all(farm: Farm, budget: Dollars, limit: Int) -> List<List<Size>>? {
     }
   }
 
+  claim if result is some(listed) { are_distinct_choices(farm, budget, listed) }
+  claim if limit >= 1 { (result is none) == are_more_than(farm, budget, limit) }
+
   var listed: List<List<Size>> = [[]]
   for repair in 0..farm.repairs.size {
     // Every allowed choice among the repairs so far is listed.
     invariant has_all_before(farm, budget, listed, repair)
+    invariant are_distinct_choices(farm, budget, listed) and are_before(listed, repair)
+    invariant listed.size <= max(limit, 1)
 
     longer = with_repair(farm, budget, listed, repair)
     proof one_more_repair(farm, budget, listed, longer, repair)
+    proof still_distinct(farm, budget, listed, longer, repair)
     listed += longer
     if listed.size > limit { return none }
+  }
+
+  prove every other: List<List<Size>> {
+    if are_distinct_choices(farm, budget, other) { other.size <= listed.size }
+  } by {
+    if are_distinct_choices(farm, budget, other) { pigeonhole(other, chosen => chosen, listed) }
   }
 
   listed
@@ -93,8 +128,20 @@ fn with_repair(
 ) -> List<List<Size>> {
   claim has_each_with(farm, budget, listed, result, repair)
 
+  claim every chosen in result {
+    allows(farm, budget, chosen) and any shorter in listed { chosen == shorter + [repair] }
+  }
+
+  claim if are_distinct(listed) { are_distinct(result) }
+
   var longer = List<List<Size>>()
-  for chosen in listed {
+  for at, chosen in listed {
+    invariant every each in longer {
+      allows(farm, budget, each) and any shorter in listed[..at] { each == shorter + [repair] }
+    }
+
+    invariant if are_distinct(listed) { are_distinct(longer) }
+
     candidate = chosen + [repair]
     if is_allowed(farm, budget, candidate) { longer.push(candidate) }
   }
@@ -133,4 +180,24 @@ proof fn one_more_repair(
   require has_all_before(farm, budget, listed, repair)
   require has_each_with(farm, budget, listed, longer, repair)
   claim has_all_before(farm, budget, listed + longer, repair + 1)
+}
+
+// Only the longer choices have the new repair, so none of them is listed already.
+proof fn still_distinct(
+  farm: Farm,
+  budget: Dollars,
+  listed: [List<Size>],
+  longer: [List<Size>],
+  repair: Size,
+) {
+  require are_distinct_choices(farm, budget, listed), are_before(listed, repair)
+  require are_distinct_choices(farm, budget, longer)
+  require every chosen in longer {
+    any shorter in listed { chosen == shorter + [repair] }
+  }
+
+  claim are_distinct_choices(farm, budget, listed + longer)
+  claim are_before(listed + longer, repair + 1)
+
+  prove every chosen in longer { chosen.size > 0 and chosen[chosen.size - 1] == repair }
 }

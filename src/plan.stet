@@ -19,6 +19,10 @@ pub fn usual_tries(farm: Farm) -> Int {
 pub fn pick(farm: Farm, budget: Dollars, tries: Int) -> Plan {
   claim if repairs.stays_safe(farm) { succeeds }
 
+  claim if succeeds and tries >= 1 {
+    result.is_certain == not choices.are_more_than(farm, budget, tries)
+  }
+
   // The plan can be paid for, and its figures are its own.
   claim if succeeds {
     allows(farm, budget, result.best.chosen)

@@ -74,3 +74,18 @@ test "after that, the one that leaves least shortfall wins, wherever it's listed
   thick = "repair thick cost=120 rewire spur ohms-per-km=100\n"
   expect names_picked(farm + each(thin + thick, thick + thin), 120) == "thick"
 }
+
+test "a plan is certain until there are more choices than tries" {
+  // $100 buys spray or not, and reopen and mow are free, which makes eight choices.
+  farm = farm_file.parse(text)
+  expect pick(farm, 100, 8).is_certain and not pick(farm, 100, 7).is_certain
+}
+
+test "a farm of 100 runs gets about 60,000 tries" {
+  var lines = "target 1\ncow ohms=500 footing=0/0\nenergizer main p0 earth curve=500:7500\n"
+  for i in 0..100 {
+    lines += "run r{i} p{i} p{i + 1} metres=1 ohms-per-km=1\npaddock k{i} r{i}\n"
+  }
+
+  expect 55_000 < usual_tries(farm_file.parse(lines)) < 65_000
+}
