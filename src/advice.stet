@@ -9,6 +9,8 @@ import ./survey { Finding }
 import ./trial
 
 pub fn of(farm: Farm, today: [Finding], budget: Dollars, tries: Int) -> Text {
+  claim if repairs.stays_safe(farm) { succeeds }
+
   ranking(farm, today, budget) + "\n" + recommendation(farm, today, budget, tries)
 }
 

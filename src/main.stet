@@ -27,6 +27,20 @@ Options is cli.Cli {
 }
 
 fn answer(text: Str, budget: Dollars? = none, tries: Tries? = none) -> Text {
+  // Joined energizers get no report, with or without a budget, and every other farm gets one.
+  claim succeeds == (farm_file.parse(text) returns farm and repairs.stays_safe(farm))
+
+  // It's the report on that farm as it is today, and then the advice for that budget.
+  claim if succeeds {
+    farm_file.parse(text) returns farm and survey.of(farm) returns today and match budget {
+      none => result == report.of(farm, today)
+      some(dollars) => result
+        == report.of(farm, today)
+          + "\n"
+          + advice.of(farm, today.findings, dollars, tries else plan.usual_tries(farm))
+    }
+  }
+
   farm = farm_file.parse(text)
   repairs.check_wiring(farm)
   today = survey.of(farm)
@@ -43,6 +57,14 @@ fn stop(exit_code: u8, message: Str) -> u8 {
 }
 
 fn main() -> u8 {
+  // It only writes an answer, and all of it if it exits with 0.
+  claim before io.with_stdout { answer returned _ }
+  claim every answer returned output {
+    if result == 0 { io.printed() == output.bytes }
+  }
+
+  claim if answer failed _ { result == 1 }
+
   options = cli.read<Options>("fence") catch e { return cli.report(e) }
   bytes = io.reader_or_stdin(options.file.path()).read_all() catch e { return stop(2, "{e}") }
   text = bytes.utf8() else return stop(1, "refused: the file isn't UTF-8 text")

@@ -189,3 +189,17 @@ test "a repair that costs just the budget is ranked, and one cent more is over i
   expect cent_short.count("swamp-stake") == 1
   expect not answer(small_farm + repairs_on_offer, 2000).contains("Over the budget")
 }
+
+test "a proposed run between energizers is refused, though there's no budget for it"
+    with scenarios {
+  with_tool(() => {
+    input = small_farm + """
+      energizer solar hut rod curve=500:4000
+      repair feed cost=700 run ford hut metres=950 ohms-per-km=11
+      """
+
+    expect run_command(each("-", "- --budget 5"), input: input) == refused(
+      "energizers main and solar are joined through run race, switch south, run feed (proposed)"
+    )
+  })
+}
