@@ -203,3 +203,96 @@ test "a proposed run between energizers is refused, though there's no budget for
     )
   })
 }
+
+test "each figure is for its own energizer, ground and spot" {
+  // The stake at the gate is a leak. Main drives 30 A through 300 ohms when wet, and 9 A through
+  // 1,000 when dry. Solar is 6,000 V behind 100 ohms, and drives 10 A or 20 A.
+  expect answer("""
+    target 1500
+    cow ohms=500 footing=0/0
+    energizer main shed earth curve=open:9000,25:1800
+    stake earth ohms=25/700
+    run race shed gate metres=1000 ohms-per-km=50
+    stake gate ohms=125/150
+    energizer solar hut rod curve=open:6000,25:1200
+    stake rod ohms=300/50
+    run ridge trig hut metres=1000 ohms-per-km=25
+    stake trig ohms=175/125
+    switch cutout trig bridge open
+    run creek bridge ford metres=10 ohms-per-km=35
+    paddock home race
+    paddock runoff ridge
+    """)
+    == """
+      Target: 1,500 V across a cow, in both wet and dry ground.
+
+      Energizer  Ground   Output  Current  Lost at the earth
+      main       wet     6,000 V   30.0 A              750 V
+      main       dry     8,100 V    9.0 A            6,300 V
+      solar      wet     5,000 V   10.0 A            3,000 V
+      solar      dry     4,000 V   20.0 A            1,000 V
+
+      Paddock  Result  Cow, wet  Cow, dry    Meter  Weakest point
+      home     FAIL     3,272 V   1,075 V  1,350 V  race at gate, when dry
+      runoff   FAIL     1,402 V   2,181 V  1,750 V  ridge at trig, when wet
+      Passing: 0 of 2 paddocks.
+
+      Dead section  Why
+      creek         behind open switch cutout
+
+      """
+}
+
+test "it doesn't say that no plan would do, unless it tried them all" {
+  output = answer(small_farm + repairs_on_offer, 20, 1)
+  expect output.ends_with("""
+    No plan that was tried within $20.00 restores a paddock without losing another.
+    There were over 1 choices, so a better plan may have been missed. Raise --tries to try more.
+
+    """)
+}
+
+type Post = shed | gate | bridge | ford | trig
+type Joint = run | closed | open
+
+// The posts that the shed reaches, found by spreading out from it.
+fn reached(joints: [(Joint, Post, Post)], through_open: Bool) -> Set<Post> {
+  var posts = Set.of([Post.shed])
+  for _ in joints {
+    for (joint, from, to) in joints {
+      if (through_open or joint != :open) and (posts.has(from) or posts.has(to)) {
+        posts.extend([from, to])
+      }
+    }
+  }
+
+  posts
+}
+
+test "the report lists each dead run once, and fails its paddock" (
+  joints: [(Joint, Post, Post); 7],
+) {
+  var text = "target 1\ncow ohms=500 footing=0/0\nenergizer main shed earth curve=500:7500\nstake earth ohms=9/9\n"
+  for i, (joint, from, to) in joints {
+    text += match joint {
+      :run => "run r{i} {from.name} {to.name} metres=9 ohms-per-km=35\npaddock p{i} r{i}\n"
+      :closed | :open => "switch s{i} {from.name} {to.name} {joint.name}\n"
+    }
+  }
+
+  report = answer(text)
+  for i, (joint, from, _) in joints {
+    if joint != :run { continue }
+    is_live = reached(joints, false).has(from)
+    listed = report.lines().filter(line => line.starts_with("r{i} "))
+    expect listed.size == if is_live { 0 } else { 1 }
+    expect report.lines().any(line => line.starts_with("p{i} ") and line.contains("pass"))
+      == is_live
+    for line in listed {
+      expect line.contains("behind open switch") == reached(joints, true).has(from)
+      for switch, (kind, _, _) in joints {
+        if line.contains("s{switch}") { expect kind == :open }
+      }
+    }
+  }
+}

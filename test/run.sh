@@ -12,3 +12,11 @@ code=0
 test "$code" = 1
 test ! -s out
 grep -q 'energizers main and solar are joined' err
+
+# Output that can't be written isn't a success.
+if [ -w /dev/full ]; then
+  code=0
+  "$PROGRAM" "$example" > /dev/full 2> err || code=$?
+  test "$code" = 3
+  grep -q 'the output is incomplete' err
+fi
