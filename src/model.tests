@@ -35,11 +35,13 @@ fn Matrix.add_resistor(edit self, a: Int, b: Int, siemens: F64) {
 }
 
 // The volts at each node when 1 A goes in at one node and out at another, by Gaussian elimination.
-fn Matrix.volts_per_amp(take self, into: Int, out_of: Int) -> List<F64> {
+// They're measured from the soil, which leaves dead wire at exactly 0 V, with no rounding error.
+fn Matrix.volts_per_amp(take self, into: Int, out_of: Int, soil: Int) -> List<F64> {
   size = @rows.size
   var volts = List.filled(size, 0.0)
   volts[into] = 1.0
-  @rows[out_of] = List.filled_by(size, column => if column == out_of { 1.0 } else { 0.0 })
+  volts[out_of] = -1.0
+  @rows[soil] = List.filled_by(size, column => if column == soil { 1.0 } else { 0.0 })
   for pivot in reverse 0..size {
     for row in 0..pivot {
       factor = @rows[row][pivot] / @rows[pivot][pivot]
@@ -102,8 +104,8 @@ fn matrix_of(farm: Farm, is_wet: Bool) -> Matrix {
 fn model_volts(farm: Farm, take matrix: Matrix, node: Int, siemens: F64) -> F64 {
   (soil, energizer) = (farm.posts.size, farm.energizers[0])
   matrix.add_resistor(node, soil, siemens)
-  volts = matrix.volts_per_amp(energizer.live, energizer.earth)
-  amps_into(volts[energizer.live]) * (volts[node] - volts[soil])
+  volts = matrix.volts_per_amp(energizer.live, energizer.earth, soil)
+  amps_into(volts[energizer.live] - volts[energizer.earth]) * volts[node]
 }
 
 // With only four posts, the fences often have branches, rings, doubled runs and dead parts.
@@ -111,14 +113,16 @@ type Post = shed | gate | bridge | ford
 type Amount = Int where 0 <= it <= 5
 data Wire { from: Post, to: Post, length: Amount, wet_weeds: Amount, dry_weeds: Amount }
 data Cutout { from: Post, to: Post, is_open: Bool }
+data Faults { earth_weeds: Amount, has_staked_wire: Bool, is_earth_cut: Bool }
 
-fn farm_of(wires: [Wire], cutouts: [Cutout], stake: Amount) -> Farm {
+fn farm_of(wires: [Wire], cutouts: [Cutout], stake: Amount, faults: Faults) -> Farm {
   var text = """
     target 2000
     cow ohms=500 footing=50/400
     energizer main shed earth curve=open:9000,500:7500,100:3000
     stake earth ohms={10 + 30 * stake}/{40 + 100 * stake}
-    run lead earth swamp metres=500 ohms-per-km=120
+    switch link earth rod {if faults.is_earth_cut { "open" } else { "closed" }}
+    run lead rod swamp metres=500 ohms-per-km=120 weeds={faults.earth_weeds}/0
     stake swamp ohms=40/90
 
     """
@@ -128,6 +132,7 @@ fn farm_of(wires: [Wire], cutouts: [Cutout], stake: Amount) -> Farm {
     text += " weeds={wire.wet_weeds}/{F64(wire.dry_weeds) / 4.0}\npaddock p{i} r{i}\n"
   }
 
+  if faults.has_staked_wire { text += "stake {wires[0].to.name} ohms=300/900\n" }
   for i, cutout in cutouts {
     state = if cutout.is_open { "open" } else { "closed" }
     text += "switch s{i} {cutout.from.name} {cutout.to.name} {state}\n"
@@ -140,9 +145,26 @@ test "the volts at every joint, and each paddock's weakest, agree with the model
   wires: [Wire; 4],
   cutouts: [Cutout; 2],
   stake: Amount,
+  faults: Faults,
   is_wet: Bool,
 ) {
-  farm = farm_of(wires, cutouts, stake)
+  expect_agreement(farm_of(wires, cutouts, stake, faults), is_wet)
+}
+
+test "they agree on dead wire between closed switches" {
+  wires = [
+    Wire { from: :ford, to: :ford, length: 3, wet_weeds: 3, dry_weeds: 0 },
+    Wire { from: :ford, to: :ford, length: 0, wet_weeds: 0, dry_weeds: 0 },
+    Wire { from: :gate, to: :bridge, length: 0, wet_weeds: 0, dry_weeds: 0 },
+    Wire { from: :shed, to: :ford, length: 0, wet_weeds: 0, dry_weeds: 0 },
+  ]
+
+  cutout = Cutout { from: :bridge, to: :gate, is_open: false }
+  faults = Faults { earth_weeds: 0, has_staked_wire: false, is_earth_cut: false }
+  expect_agreement(farm_of(wires, [cutout, cutout], 2, faults), true)
+}
+
+fn expect_agreement(farm: Farm, is_wet: Bool) {
   matrix = matrix_of(farm, is_wet)
   surveyed = survey.of(farm)
   solved = if is_wet { surveyed.wet } else { surveyed.dry }
