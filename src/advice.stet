@@ -49,7 +49,7 @@ fn recommendation(farm: Farm, today: [Finding], budget: Dollars, tries: Int) -> 
   caveat = if picked.is_certain {
     ""
   } else {
-    "There were over {tries.with_commas()} choices, so a better plan may have been missed. Raise --tries to try more.\n"
+    "There were over {tries.with_noun("choice", "choices")}, so a better plan may have been missed. Raise --tries to try more.\n"
   }
 
   if picked.best.chosen.is_empty() {

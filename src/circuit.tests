@@ -158,3 +158,18 @@ test "a run has a corner wherever the cow loads the energizer to a point of its 
   expect corners.map(along => along.to_fixed(9))
     == ["0.200000000", "0.400000000", "0.600000000", "0.800000000"]
 }
+
+test "a straight run has its corner, whichever way it was entered" {
+  // The energizer sees from 700 ohms at the shed to 1,700 at the gate.
+  (ends, corner) = each(("shed gate", 0.3), ("gate shed", 0.7))
+  farm = farm_file.parse("""
+    target 3000
+    cow ohms=500 footing=100/100
+    energizer main shed earth curve=open:9000,1000:8000
+    stake earth ohms=100/100
+    run race {ends} metres=10000 ohms-per-km=100
+    """)
+
+  corners = solve(farm, supply.trace(farm), :wet).corners(0, cow)
+  expect corners.size == 1 and corners[0].is_near(corner, 1e-9)
+}

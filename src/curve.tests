@@ -27,3 +27,4 @@ expect Curve.new([]) fails Flaw.no_load
 expect Curve.new([Point { siemens: 0.0, volts: 9000.0 }]) fails Flaw.no_load
 expect Curve.new([at(500.0, 7000.0), at(500.0, 6000.0)]) fails Flaw.repeated_load
 expect Curve.new([at(500.0, 6000.0), at(100.0, 7000.0)]) fails Flaw.rising
+expect Curve.new([at(500.0, 6000.0), at(100.0, 6000.0)]) succeeds

@@ -82,3 +82,17 @@ test "a farm needs a target, a cow and an energizer" {
     == "line 1: the target should be a whole number of volts from 1 to 1e12, not '2.5'"
   expect mistake_in("gate 1").starts_with("line 1: 'gate' isn't one of target, cow, energizer,")
 }
+
+test "only weeds and footing can be 0" {
+  line = each(
+    "run spur a b metres=0 ohms-per-km=1",
+    "run spur a b metres=1 ohms-per-km=0",
+    "repair r cost=1 rewire race ohms-per-km=0",
+    "energizer solar a b curve=0:5000",
+    "energizer solar a b curve=500:0",
+  )
+
+  expect mistake_in("{start}\n{line}")
+    .ends_with("should be a number from 0.000001 to 1e12, not '0'")
+  expect mistake_in("{start}\npaddock far race footing=0/0") == "no mistake"
+}

@@ -42,7 +42,7 @@ test "no spot is worse than the worst case" {
   wire = LeakyWire(300.0, each(0.0, 0.002, 0.05))
   ends = Ends {
     from: Level { volts: 0.9, ohms: 40.0 },
-    to: Level { volts: each(0.3, 0.9, 1.0), ohms: each(0.0, 40.0, 90.0) },
+    to: Level { volts: each(0.3, 0.9, 1.0), ohms: each(0.0, 40.0, 90.0, 900.0) },
     mutual_ohms: 0.0,
   }
 

@@ -247,7 +247,7 @@ test "it doesn't say that no plan would do, unless it tried them all" {
   output = answer(small_farm + repairs_on_offer, 20, 1)
   expect output.ends_with("""
     No plan that was tried within $20.00 restores a paddock without losing another.
-    There were over 1 choices, so a better plan may have been missed. Raise --tries to try more.
+    There were over 1 choice, so a better plan may have been missed. Raise --tries to try more.
 
     """)
 }
@@ -295,4 +295,23 @@ test "the report lists each dead run once, and fails its paddock" (
       }
     }
   }
+}
+
+test "the weakest point is the one in the worse ground, or in wet ground if they tie" {
+  lines = """
+    target 3000
+    cow ohms=500 footing=100/100
+    energizer main shed earth curve=open:9000,25:1800
+    stake earth ohms=100/100
+    run thin shed trig metres=2000 ohms-per-km=150
+    run weedy shed gate metres=2000 ohms-per-km=100 weeds=
+    """
+
+  (weeds, place) = each(
+    ("20/0", "weedy at gate, when wet"),
+    ("0/20", "weedy at gate, when dry"),
+    ("0/0", "thin at trig, when wet"),
+  )
+
+  expect answer("{lines}{weeds}\npaddock home thin weedy").contains(" V  {place}\n")
 }

@@ -55,3 +55,24 @@ test "given a single try, its plan still has no needless repair" {
     expect without.lost > 0 or without.restored < picked.best.restored
   }
 }
+
+test "given a tenth of the tries that it would take to be certain, it restores as many" {
+  farm = random_farm(each(0..12))
+  budget: Dollars = each(300, 900, 9000)
+  choice_count = (choices.all(farm, budget, 1_000_000) else panic("it has few repairs")).size
+  searched = plan.pick(farm, budget, choice_count / 10)
+  expect not searched.is_certain
+  expect searched.best.restored == plan.pick(farm, budget, choice_count).best.restored
+}
+
+test "a choice is more promising if more paddocks pass, then if less is short, then if it's cheaper" {
+  usual = Trial { chosen: [], cost: 50, restored: 2, lost: 1, shortfall: 500 }
+  better = each(
+    Trial { ..usual, restored: 3, shortfall: 900, cost: 90 },
+    Trial { ..usual, lost: 0, shortfall: 900, cost: 90 },
+    Trial { ..usual, shortfall: 400, cost: 90 },
+    Trial { ..usual, cost: 40 },
+  )
+
+  expect is_more_promising(better, usual) and not is_more_promising(usual, better)
+}

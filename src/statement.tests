@@ -17,7 +17,10 @@ test "nothing on a line is ignored" {
   expect only("extra").finish() fails on_line(1, "didn't expect 'extra'")
   expect only("weed=2").finish() fails on_line(1, "didn't expect weed=")
   expect split("run a=1 a=2") fails on_line(1, "a= is given twice")
-  expect split("run a = 1") fails on_line(1, "write key=value, with no spaces")
+  expect split(each("run a = 1", "run a= 1", "run a =1")) fails on_line(
+    1,
+    "write key=value, with no spaces",
+  )
   expect split("run \u{1b}[2J") fails on_line(1, "there's a control character in it")
 }
 
