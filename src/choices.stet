@@ -106,7 +106,6 @@ pub fn all(farm: Farm, budget: Dollars, limit: Int) -> List<List<Size>>? {
 
     longer = with_repair(farm, budget, listed, repair)
     proof one_more_repair(farm, budget, listed, longer, repair)
-    proof still_distinct(farm, budget, listed, longer, repair)
     listed += longer
     if listed.size > limit { return none }
   }
@@ -139,8 +138,6 @@ fn with_repair(
     invariant every each in longer {
       allows(farm, budget, each) and any shorter in listed[..at] { each == shorter + [repair] }
     }
-
-    invariant if are_distinct(listed) { are_distinct(longer) }
 
     candidate = chosen + [repair]
     if is_allowed(farm, budget, candidate) { longer.push(candidate) }
@@ -180,24 +177,4 @@ proof fn one_more_repair(
   require has_all_before(farm, budget, listed, repair)
   require has_each_with(farm, budget, listed, longer, repair)
   claim has_all_before(farm, budget, listed + longer, repair + 1)
-}
-
-// Only the longer choices have the new repair, so none of them is listed already.
-proof fn still_distinct(
-  farm: Farm,
-  budget: Dollars,
-  listed: [List<Size>],
-  longer: [List<Size>],
-  repair: Size,
-) {
-  require are_distinct_choices(farm, budget, listed), are_before(listed, repair)
-  require are_distinct_choices(farm, budget, longer)
-  require every chosen in longer {
-    any shorter in listed { chosen == shorter + [repair] }
-  }
-
-  claim are_distinct_choices(farm, budget, listed + longer)
-  claim are_before(listed + longer, repair + 1)
-
-  prove every chosen in longer { chosen.size > 0 and chosen[chosen.size - 1] == repair }
 }

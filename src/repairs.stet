@@ -82,12 +82,6 @@ proof fn fewer_repairs_are_safe(
     if repair < farm.repairs.size { everything[repair] == repair }
   }
 
-  prove every repair in chosen {
-    if effects.change_of(farm, repair) is some(:run(run)) {
-      any other in effects.new_runs(farm, everything) { other.ends == run.ends }
-    }
-  }
-
   prove every run in effects.new_runs(farm, chosen) {
     any other in effects.new_runs(farm, everything) { other.ends == run.ends }
   }

@@ -108,24 +108,11 @@ pub fn rank(farm: Farm, today: [Finding], budget: Dollars) -> List<Trial> {
 
   affordable = choices.by_price(farm, budget).within
   trials = of_each(farm, today, affordable.map(repair => [repair]))
-  prove trials.size == affordable.size
-    and every at, alone in trials { alone.chosen == [affordable[at]] }
   prove every i in 0..farm.repairs.size {
     trials.count(alone => alone.chosen == [i]) == affordable.count(repair => repair == i)
-  } by {
-    same_count(trials, affordable, i)
   }
 
   trials.sorted_by(trial => (trial.lost, -trial.restored, trial.shortfall, trial.cost.units))
-}
-
-proof fn same_count(trials: [Trial], offers: [Size], i: Size) {
-  require trials.size == offers.size, every at, alone in trials { alone.chosen == [offers[at]] }
-  claim trials.count(alone => alone.chosen == [i]) == offers.count(repair => repair == i)
-
-  if trials.size > 0 {
-    same_count(trials[..trials.size - 1], offers[..offers.size - 1], i)
-  }
 }
 
 spec fn outranks(a: Trial, b: Trial) -> Bool {
