@@ -16,7 +16,7 @@
 ## Other rules
 - Names match whatever their case, and however a macron was typed. Each kind of thing has its own names.
 - A measurement is from 0.000001 to 1e12, so that the arithmetic can't overflow. Weeds and footing may also be 0.
-- A curve that gives more volts into a heavier load is refused as a typo.
+- A curve that gives more volts into a heavier load is refused as a typo. One that gives fewer amps into a heavier load is accepted, however steeply it falls.
 - Wiring that joins an energizer's live terminal to its own earth is refused too.
 - Volts are shown and judged rounded down to a whole volt, after a microvolt's allowance for rounding error.
 - A paddock with a dead run, or with an earth wire among its runs, reads 0 V and fails.

@@ -23,7 +23,7 @@ Part of what the last one prints:
 
 "Cow" is the volts across her body while she touches the wire. "Meter" is what a voltmeter reads from the wire to the soil at the weakest point, with no cow there.
 
-It exits with 0 after a report, even if paddocks fail, with 1 if it refuses the farm, and with 2 for a wrong option or a file that it can't read. Give `-` as the file to read standard input.
+It exits with 0 after a report, even if paddocks fail, with 1 if it refuses the farm, with 2 for a wrong option or a file that it can't read, and with 3 if it can't write the report. Give `-` as the file to read standard input.
 
 ## The farm file
 Each line is one thing, in any order, and `#` starts a comment. Wires meet at posts, which you make by naming them. A pair such as `50/250` is for wet and then dry ground. [examples/dairy.farm](examples/dairy.farm) is a whole farm.
@@ -49,17 +49,32 @@ A plan never has two new wires for one run, or two replacements for one energize
 ## How it works
 The pulse's peak is treated as a steady circuit, so a wire's inductance and capacitance are left out. The deep soil is one conductor, and all of the ground's resistance is at the stakes, the weeds and the hooves. Weeds leak evenly along a run. Between the curve's points, volts fall in a straight line as amps rise. Beyond them, the energizer gives no more volts than at the lightest load, and no more amps than at the heaviest.
 
+To find a run's weakest spot, it first finds where a cow would load the energizer to each point of its curve, since her shock can change sharply there. It then scans each stretch between those spots, and closes in on every dip.
+
 Each choice of repairs is judged by solving the farm again. If the budget allows no more than `--tries` choices, it tries them all, and prints "The best plan". Otherwise it searches, prints "The best plan found", and warns that there may be a better one. By default that's about 60,000 choices on a farm of 100 runs, and takes up to ten seconds or so. A search always finishes a pass over the repairs, so with a thousand on offer it takes minutes.
 
 ## What's proved, and what's tested
-These are proved for every farm, once its file has been read:
-- A farm is surveyed if and only if no runs or switches, open or closed, join two energizers or an energizer's own two terminals.
-- The list of dead sections has each run that's cut off from every energizer once, and no other run.
-- A paddock passes exactly when the weakest reading on each of its runs meets the target in both wet and dry ground. Working out those readings is only tested.
-- A plan is within the budget, has no repair twice, and leaves every paddock that passes today passing.
-- When every choice was tried, no other that's within the budget and loses no paddock restores more paddocks, or as many for less. What each repair does to the fence, and which repairs are alternatives, is only tested.
+These are proved for every farm, once its file has been read. They're about runs of the program that finish, so they don't rule out a crash.
+
+**Wiring**
+- A farm gets a report if and only if no runs or switches, open or closed, join two energizers or an energizer's own two terminals, either today or after any of the repairs on offer. Otherwise the command exits with 1, and writes no report.
+- The list of dead sections has each run that's cut off from every energizer once, and no other run. Naming the switch that it's behind is only tested.
+
+**Paddocks**
+- A paddock's wet reading is the lowest of its runs' readings in the farm solved for wet ground, with its own wet footing, and likewise for dry. It passes exactly when both meet the target. The volts in that solution, and finding a run's weakest spot, are only tested.
+- A paddock never passes unless every one of its runs is connected to an energizer's live terminal.
+
+**Repairs**
+- A choice of repairs clears, rewires, closes, replaces or adds all that its repairs name, and changes nothing else.
+- The ranking has each repair that's within the budget once, with the figures from solving the farm with just that repair. They go by fewest paddocks lost, most restored, least shortfall and least cost. The list of those over the budget has all the others, and only those.
+- Every choice is tried exactly when the budget allows no more than `--tries` of them.
+- The plan is then within the budget, has no repair twice, and leaves every paddock that passes today passing. No other choice that's within the budget and loses no paddock restores more paddocks, or as many for less. Ties go to the fewest repairs, and then to the least shortfall. Which repairs are alternatives, and so can't be in one choice, is only tested.
+
+A plan from a search is checked on every call: if it were over the budget, had a repair twice or lost a paddock, the program would crash and not print it.
 
 The rest is only tested:
-- The volts, and the search along a run for its weakest spot. They're compared with circuits worked by hand, and with a slow model of the whole farm on generated fences.
-- The search among too many choices, which is compared with trying them all.
-- Reading the file, refusing a proposed run between energizers when no plan tries it, naming the switch that a dead section is behind, the ranking, and the printed report.
+- The volts. They're compared with circuits worked by hand, and with a slow model of the whole farm on generated fences.
+- Finding a run's weakest spot, which is compared with a walk along thousands of generated runs, on energizer curves of any steepness. It's a scan, so it isn't exact. The worst that a hunt for bad cases found was about 1 V too high, on a weedy run of over 4,000 ohms.
+- How good a search's plan is, which is compared with trying every choice, and that nothing is bought if it would restore no paddock.
+- Reading the file.
+- Putting all of the above into words and tables. The proofs stop at the lists and figures that the report is made from.
