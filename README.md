@@ -76,5 +76,5 @@ The rest is only tested:
 - The volts. They're compared with circuits worked by hand, and with a slow model of the whole farm on generated fences.
 - Finding a run's weakest spot, which is compared with a walk along thousands of generated runs, on energizer curves of any steepness. It's a scan, so it isn't exact. The worst that a hunt for bad cases found was about 1 V too high, on a weedy run of over 4,000 ohms.
 - How good a search's plan is, which is compared with trying every choice, and that nothing is bought if it would restore no paddock.
-- Reading the file.
+- Reading the file and the command line.
 - Putting all of the above into words and tables. The proofs stop at the lists and figures that the report is made from.

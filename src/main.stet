@@ -63,7 +63,7 @@ fn main() -> u8 {
     if result == 0 { io.printed() == output.bytes }
   }
 
-  claim if answer failed _ { result == 1 }
+  claim if answer failed _ { result == 1 and io.printed() == "".bytes }
 
   options = cli.read<Options>("fence") catch e { return cli.report(e) }
   bytes = io.reader_or_stdin(options.file.path()).read_all() catch e { return stop(2, "{e}") }
