@@ -76,3 +76,25 @@ test "a choice is more promising if more paddocks pass, then if less is short, t
 
   expect is_more_promising(better, usual) and not is_more_promising(usual, better)
 }
+
+test "it finds a plan that has to clear a whole block before its switch is worth closing" {
+  // Clearing a dead run changes nothing, and closing the switch onto weeds loses home.
+  var text = """
+    target 3000
+    cow ohms=500 footing=100/100
+    energizer main shed earth curve=open:9000,25:1800
+    stake earth ohms=100/100
+    run race shed gate metres=2000 ohms-per-km=100
+    paddock home race
+    switch cutout gate p0 open
+    repair reopen cost=25 close cutout
+
+    """
+
+  for i in 0..20 {
+    text += "run r{i} p{i} p{i + 1} metres=200 ohms-per-km=35 weeds=40/10\npaddock k{i} r{i}\n"
+    text += "repair spray{i} cost={100 + 10 * i} clear r{i}\n"
+  }
+
+  expect plan.pick(farm_file.parse(text), 5000, 5000).best.restored == 20
+}
