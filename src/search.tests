@@ -98,3 +98,40 @@ test "it finds a plan that has to clear a whole block before its switch is worth
 
   expect plan.pick(farm_file.parse(text), 5000, 5000).best.restored == 20
 }
+
+// A long fence with cut-outs, many of them open, and a repair on offer for every fault. The repairs
+// are listed from the shed outwards.
+fn neglected_farm(seed: Int) -> Farm {
+  var rng = random.new(seed)
+  var text = """
+    target 3000
+    cow ohms=500 footing=50/250
+    energizer main p0 earth curve=open:9000,500:7500,100:4000
+    stake earth ohms=15/60
+
+    """
+
+  for i in 1..=30 {
+    state = if i > 3 and rng.chance(0.2) { "open" } else { "closed" }
+    weeds = rng.below(4) * 10
+    text += "switch s{i} p{rng.between(max(i - 3, 0), i - 1)} g{i} {state}\npaddock k{i} r{i}\n"
+    text += "run r{i} g{i} p{i} metres={rng.between(200, 500)} ohms-per-km=35 weeds={weeds}/0\n"
+    if state == "open" {
+      text += "repair close{i} cost={rng.between(0, 50)} close s{i}\n"
+    }
+
+    if weeds > 0 {
+      text += "repair clear{i} cost={rng.between(50, 400)} clear r{i}\n"
+    }
+  }
+
+  farm_file.parse(text)
+}
+
+test "it restores as many as mending everything from the shed outwards, for the same money" {
+  farm = neglected_farm(each(0..12))
+  mended: List<Size> = List.filled_by(farm.repairs.size * each(2, 3, 4) / 4, repair => repair)
+  by_hand = trial.of(farm, survey.of(farm).findings, mended)
+  expect by_hand.lost == 0
+  expect plan.pick(farm, by_hand.cost, 2000).best.restored >= by_hand.restored
+}
