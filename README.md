@@ -51,7 +51,7 @@ The pulse's peak is treated as a steady circuit, so a wire's inductance and capa
 
 To find a run's weakest spot, it first finds where a cow would load the energizer to each point of its curve, since her shock can change sharply there. It then scans each stretch between those spots, and closes in on every dip.
 
-Each choice of repairs is judged by solving the farm again. If the budget allows no more than `--tries` choices, it tries them all, and prints "The best plan". Otherwise it searches, prints "The best plan found", and warns that there may be a better one. By default that's about 60,000 choices on a farm of 100 runs, and takes up to ten seconds or so. A search always finishes a pass over the repairs, so with a thousand on offer it takes minutes.
+Each choice of repairs is judged by solving the farm again. If the budget allows no more than `--tries` choices, it tries them all, and prints "The best plan". Otherwise it searches, both up from no repairs and down from all of them, prints "The best plan found", and warns that there may be a better one. By default that's about 60,000 choices on a farm of 100 runs, and takes up to ten seconds or so. A search always finishes a pass over the repairs, so with a thousand on offer it takes minutes.
 
 ## What's proved, and what's tested
 These are proved for every farm, once its file has been read. They're about runs of the program that finish, so they don't rule out a crash.
@@ -75,6 +75,7 @@ A plan from a search is checked on every call: if it were over the budget, had a
 The rest is only tested:
 - The volts. They're compared with circuits worked by hand, and with a slow model of the whole farm on generated fences.
 - Finding a run's weakest spot, which is compared with a walk along thousands of generated runs, on energizer curves of any steepness. It's a scan, so it isn't exact. The worst that a hunt for bad cases found was about 1 V too high, on a weedy run of over 4,000 ohms.
-- How good a search's plan is, which is compared with trying every choice, and that nothing is bought if it would restore no paddock.
+- How good a search's plan is. It's compared with trying every choice on small farms, and with mending everything from the shed outwards on larger ones. On a tight budget, it sometimes falls a paddock or two short of that.
+- That nothing is bought if it would restore no paddock.
 - Reading the file and the command line.
 - Putting all of the above into words and tables. The proofs stop at the lists and figures that the report is made from.

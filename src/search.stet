@@ -3,11 +3,18 @@
 // It steps from a choice to its neighbours, which have one repair more or one fewer. Choices wait
 // their turn in bands of similar cost, and it sweeps from the cheapest band to the dearest, taking
 // the most promising of each. So one big purchase can't crowd out several small ones that do more.
+//
+// Some repairs only pay off together, as a switch does with clearing all the weeds behind it, and
+// no step toward them looks promising. So it first seeds the bands from the other end, by making
+// every repair and then giving them up.
 import ./choices
-import ./farm { Dollars, Farm, Money }
+import ./farm { Change, Dollars, Farm, Money }
 import ./repairs
+import ./supply
 import ./survey { Finding }
 import ./trial { Trial }
+
+const no_limit: Dollars = Money.units(Int.max_value())
 
 type Search {
   farm: read Farm,
@@ -26,6 +33,7 @@ pub fn propose(farm: Farm, today: [Finding], budget: Dollars, tries: Int) -> Lis
   var search = Search { farm, today, budget, best: nothing }
   search.tried.add([])
   search.explore([])
+  search.pare_down()
   while search.bands.any(band => not band.is_empty()) {
     search.sweep()
     search.polish()
@@ -33,6 +41,78 @@ pub fn propose(farm: Farm, today: [Finding], budget: Dollars, tries: Int) -> Lis
   }
 
   search.best.chosen
+}
+
+// Goes from the fullest choice to the empty one, giving up whatever would be missed least.
+fn Search.pare_down(edit self) {
+  claim if repairs.stays_safe(old @farm) { succeeds }
+  claim identical(@farm, old @farm)
+
+  var from = trial.of(@farm, @today, fullest(@farm, @budget))
+  @consider(from)
+  while not from.chosen.is_empty() {
+    fewer = from.chosen.map(repair => without(@farm, from.chosen, repair))
+    losses = trial.of_each(@farm, @today, fewer).map(next => loss(@farm, @budget, from, next))
+    ranked = List.filled_by(losses.size, i => (losses[i], from.chosen[i])).sorted()
+
+    // A long list is cut by several at a time, so that the tries don't grow as its square. Each is
+    // tried again first, since it may have been spare only while another was there.
+    spare = ranked[..ranked.size.ceil_div(50)]
+    (bearable, _) = spare[spare.size - 1]
+    for (_, repair) in spare {
+      next = trial.of(@farm, @today, without(@farm, from.chosen, repair))
+      if loss(@farm, @budget, from, next) > bearable { continue }
+      from = next
+      @consider(from)
+    }
+  }
+}
+
+// Giving up a switch or a new run also saves whatever was to be spent on the wire that it fed.
+fn without(farm: Farm, chosen: [Size], repair: Size) -> List<Size> {
+  rest = chosen.filter(each => each != repair)
+  if farm.repairs[repair].change is not :close(_) | :run(_) { return rest }
+
+  supplies = supply.trace(repairs.apply(farm, rest))
+  rest.filter(
+    each => sites(farm, farm.repairs[each].change).any(post => supplies[post] is not :dead)
+  )
+}
+
+// A post at each place where the work is done.
+fn sites(farm: Farm, change: Change) -> List<Size> {
+  match change {
+    :clear(runs) | :rewire(runs, _) => runs.map(run => farm.runs[run].ends.from)
+    :close(switch) => [farm.switches[switch].ends.from]
+    :replace(energizer, _) => [farm.energizers[energizer].live]
+    :stake(stake) => [stake.post]
+    :run(run) => [run.ends.from]
+  }
+}
+
+// Every repair that the budget would cover by itself, with the dearest of any alternatives.
+fn fullest(farm: Farm, budget: Dollars) -> List<Size> {
+  affordable = choices.by_price(farm, budget).within
+  var chosen = List<Size>()
+  for repair in affordable.sorted_by(each => -farm.repairs[each].cost.units) {
+    more = toggled(chosen, repair)
+    if choices.is_allowed(farm, no_limit, more) { chosen = more }
+  }
+
+  chosen
+}
+
+// How much a repair would be missed. One that the farm is better without is lowest. Then they go by
+// fewest of today's paddocks lost, least harm for each cent saved, and most saved.
+fn loss(farm: Farm, budget: Money, before: Trial, after: Trial) -> (Bool, Int, F64, Int) {
+  // A paddock that fails counts as 1, and up to 1 more for how far it falls short.
+  harm = F64((before.restored - before.lost) - (after.restored - after.lost))
+    + F64(after.shortfall - before.shortfall) / F64(farm.target_volts)
+
+  // A big cut gets no credit for going past the budget, or it would skip the plans that just fit.
+  needed = if before.cost > budget { before.cost - budget } else { before.cost }
+  saved = min(before.cost - after.cost, needed).units
+  (harm >= 0.0, after.lost - before.lost, harm / F64(max(saved, 1)), -saved)
 }
 
 fn Search.sweep(edit self) {
@@ -76,6 +156,10 @@ fn Search.explore(edit self, from: [Size]) {
 
   trials = trial.of_each(@farm, @today, fresh)
   for tried in take trials { @record(tried) }
+}
+
+fn Search.consider(edit self, tried: Trial) {
+  if tried.cost <= @budget and @tried.add(tried.chosen) { @record(tried) }
 }
 
 fn Search.record(edit self, take tried: Trial) {

@@ -135,3 +135,62 @@ test "it restores as many as mending everything from the shed outwards, for the 
   expect by_hand.lost == 0
   expect plan.pick(farm, by_hand.cost, 2000).best.restored >= by_hand.restored
 }
+
+test "it starts paring down from all that's affordable, with the dearest of any alternatives" {
+  farm = farm_file.parse("""
+    target 3000
+    cow ohms=500 footing=0/0
+    energizer main shed earth curve=500:7500
+    repair big cost=200 replace main curve=500:8000
+    repair stake cost=250 stake earth ohms=30/90
+    repair bigger cost=300 replace main curve=500:9000
+    repair gold cost=90000000000000000 stake earth ohms=30/90
+    repair more-gold cost=90000000000000000 stake earth ohms=30/90
+    """)
+
+  expect fullest(farm, 299.99) == [0, 1] and fullest(farm, 300) == [1, 2]
+
+  // Costs that are too large to add up aren't both in it.
+  expect fullest(farm, 90000000000000000) == [1, 2, 3]
+}
+
+test "what does harm is given up first, then what's idle, and what holds today's stock last" {
+  farm = random_farm(0)
+  usual = Trial { chosen: [], cost: 500, restored: 5, lost: 1, shortfall: 900 }
+  losses = [
+    Trial { ..usual, cost: 490, shortfall: 800 },
+    Trial { ..usual, cost: 490, restored: 3, lost: 0 },
+    Trial { ..usual, cost: 100 },
+    Trial { ..usual, cost: 500 },
+    Trial { ..usual, cost: 490, shortfall: 901 },
+    Trial { ..usual, cost: 100, restored: 3 },
+    Trial { ..usual, cost: 490, restored: 4 },
+    Trial { ..usual, cost: 100, lost: 2 },
+  ].map(after => loss(farm, 500, usual, after))
+
+  for i in 1..losses.size { expect losses[i - 1] < losses[i] }
+}
+
+test "giving up a block's only feed gives up the work in that block, and no other" {
+  farm = farm_file.parse("""
+    target 3000
+    cow ohms=500 footing=0/0
+    energizer main shed earth curve=500:7500
+    run race shed gate metres=100 ohms-per-km=35
+    switch cutout gate bridge open
+    run creek bridge ford metres=100 ohms-per-km=35
+    switch flood-gate ford swamp open
+    repair reopen cost=1 close cutout
+    repair feed cost=1 run shed ford metres=100 ohms-per-km=35
+    repair spray cost=1 clear creek
+    repair reset cost=1 close flood-gate
+    repair twin cost=1 run bridge ford metres=100 ohms-per-km=35
+    repair renew-both cost=1 rewire creek race ohms-per-km=11
+    repair stake cost=1 stake earth ohms=30/90
+    repair big cost=1 replace main curve=500:9000
+    """)
+
+  expect without(farm, [0, 1, 2, 3, 4, 5, 6, 7], 0) == [1, 2, 3, 4, 5, 6, 7]
+  feed: Size = each(0, 1)
+  expect without(farm, [feed, 2, 3, 4, 5, 6, 7], feed) == [5, 6, 7]
+}
