@@ -89,3 +89,21 @@ test "a farm of 100 runs gets about 60,000 tries" {
 
   expect 55_000 < usual_tries(farm_file.parse(lines)) < 65_000
 }
+
+test "two paddocks can both be rewired, though their quotes share a boundary" {
+  quotes = """
+    target 3000
+    cow ohms=500 footing=100/100
+    energizer main shed earth curve=open:9000,25:1800
+    stake earth ohms=100/100
+    run ridge shed trig metres=2000 ohms-per-km=500
+    run boundary shed gate metres=2000 ohms-per-km=500
+    run creek shed ford metres=2000 ohms-per-km=500
+    paddock north ridge boundary
+    paddock south boundary creek
+    repair renew-north cost=100 rewire ridge boundary ohms-per-km=35
+    repair renew-south cost=100 rewire boundary creek ohms-per-km=35
+    """
+
+  expect names_picked(quotes, 200) == "renew-north renew-south"
+}
