@@ -105,3 +105,20 @@ test "two proposed runs that only join energizers together are refused" {
     "run west (proposed)",
   ])
 }
+
+type Stretch = race | creek | both
+type Wire = Int where 11 <= it <= 12
+
+test "two rewirings are alternatives just when one would undo some of the other" (
+  quotes: [(Stretch, Wire); 2],
+) {
+  var text: Text = today
+  for i, (stretch, wire) in quotes {
+    runs = if stretch is :both { "race creek" } else { stretch.name }
+    text += "repair r{i} cost=1 rewire {runs} ohms-per-km={wire}\n"
+  }
+
+  farm = farm_file.parse(text)
+  expect are_alternatives(farm.repairs[0].change, farm.repairs[1].change)
+    == (apply(farm, [0, 1]) != apply(farm, [1, 0]))
+}
