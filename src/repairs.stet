@@ -38,7 +38,10 @@ pub fn price(farm: Farm, chosen: [Size]) -> Money {
 // give the same fence in either order.
 pub fn are_alternatives(a: Change, b: Change) -> Bool {
   if a is :replace(first, _) and b is :replace(second, _) { return first == second }
-  a is :rewire(first, _) and b is :rewire(second, _) and first.any(run => second.has(run))
+  a is :rewire(first, first_wire)
+    and b is :rewire(second, second_wire)
+    and first_wire != second_wire
+    and first.any(run => second.has(run))
 }
 
 // Says that the wiring is safe today, and would be after any of the repairs, whatever they cost.
