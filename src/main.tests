@@ -315,3 +315,11 @@ test "the weakest point is the one in the worse ground, or in wet ground if they
 
   expect answer("{lines}{weeds}\npaddock home thin weedy").contains(" V  {place}\n")
 }
+
+test "a comment that ends in a bare carriage return doesn't hide the next line" with scenarios {
+  with_tool(() => {
+    input = small_farm + "energizer solar hut rod curve=500:4000  # new\rswitch tie hut gate closed"
+    expect run_command("-", input: input)
+      == refused("energizers main and solar are joined through run race, switch tie")
+  })
+}
