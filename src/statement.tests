@@ -34,3 +34,12 @@ test "a measurement has to be in range" {
     "ohms= should be a number from 0.000001 to 1e12, not '{text}'",
   )
 }
+
+test "a file reads the same however each of its lines ends" {
+  // These are all that Unicode says have to end a line.
+  ends = ["\n", "\r\n", "\r", "\u{b}", "\u{c}", "\u{85}", "\u{2028}", "\u{2029}"]
+  (first, second) = (each(ends), each(ends))
+  comment = each("", " # a note")
+  expect split("run a{comment}{first}  {second}cow ohms=1{comment}{first}stake b{second}")
+    == split("run a\n\ncow ohms=1\nstake b\n")
+}
