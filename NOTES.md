@@ -15,6 +15,7 @@
 
 ## Other rules
 - Names match whatever their case, and however a macron was typed. Each kind of thing has its own names.
+- A line, and any comment on it, ends at LF, CR LF, a bare CR or any other of Unicode's line breaks.
 - A measurement is from 0.000001 to 1e12, so that the arithmetic can't overflow. Weeds and footing may also be 0.
 - A curve that gives more volts into a heavier load is refused as a typo. One that gives fewer amps into a heavier load is accepted, however steeply it falls.
 - Wiring that joins an energizer's live terminal to its own earth is refused too.

@@ -16,13 +16,22 @@ pub type Statement { line: Int, words: Deque<Text>, settings: Map<Text, Text> }
 // Leaves out blank lines, and comments, which go from a # to the end of the line.
 pub fn split(text: Str) -> List<Statement> {
   var statements = List<Statement>()
-  for index, line in text.trim_prefix("\u{feff}").lines() {
+  for index, line in with_line_feeds(text.trim_prefix("\u{feff}")).lines() {
     var statement = Statement { line: index + 1, words: Deque(), settings: Map() }
     for word in unicode.words(line.cut('#').0) { statement.add(word) }
     if statement.has_words() or not statement.settings.is_empty() { statements.push(statement) }
   }
 
   statements
+}
+
+// Pasted text can end a line in any of these ways, and a comment mustn't run on into the next.
+fn with_line_feeds(take text: Text) -> Text {
+  for end in ["\r\n", "\r", "\u{b}", "\u{c}", "\u{85}", "\u{2028}", "\u{2029}"] {
+    text = text.replace(end, "\n")
+  }
+
+  text
 }
 
 fn Statement.add(edit self, word: Str) {
