@@ -2,6 +2,8 @@
 
 ## Open questions
 - **Does an open switch between two energizers join them?** The spec refuses "any wiring" that does. One flick of that switch would join them, so it's refused. So are a shared earth, and a new run that a repair proposes between them. A paddock with a changeover switch has to be entered on one energizer's side.
+- **May the adviser quote for feeding one dead block from either of two energizers?** Buying both runs would join them, so the whole farm is refused, even with no budget, and one quote has to be left out. The alternative is to report on the farm, and never put both in a plan.
+- **May a plan have two rewirings that share a run, if their wires differ?** It never does, so "The best plan" can leave a paddock failing that both together would restore. Quoting the shared run by itself avoids that. The alternative is to allow both, and give the shared run the better wire.
 - **May a plan give up one paddock to restore two?** Closing a switch onto weeds can drag down a paddock that holds stock today. The plan never does that, though the ranking shows such a repair and what it loses.
 - **Is the target what a meter reads, or what the cow feels?** It's what she feels: the volts across her body while she loads the fence. That's lower than a meter's reading, so the report gives both.
 
