@@ -44,7 +44,7 @@ Each line is one thing, in any order, and `#` starts a comment. Wires meet at po
 | `repair lead-out cost=1100 run shed ford metres=1500 ohms-per-km=11` | A new run. |
 | `repair bigger cost=1900 replace main curve=open:9800,100:7000` | Another energizer in its place. |
 
-A plan never has two different wires for one run, or two replacements for one energizer. It may have two repairs that put the same wire on a run that they share, and it pays for both in full.
+Quotes may overlap. A plan may have any rewirings, and pays for each in full. A run that several of them name gets the lowest ohms per km among them. A plan never has two replacements for one energizer.
 
 ## How it works
 The pulse's peak is treated as a steady circuit, so a wire's inductance and capacitance are left out. The deep soil is one conductor, and all of the ground's resistance is at the stakes, the weeds and the hooves. Weeds leak evenly along a run. Between the curve's points, volts fall in a straight line as amps rise. Beyond them, the energizer gives no more volts than at the lightest load, and no more amps than at the heaviest.

@@ -2,8 +2,9 @@
 import ./curve { Curve }
 import ./farm { Change, Energizer, Farm, Run, Switch, WetDry }
 
-// Says that the change was made to all that it names, and that nothing else changed.
-pub spec fn is_made(before: Farm, change: Change, after: Farm) -> Bool {
+// Says that the change was made to all that it names, and that nothing else changed. A run that
+// was `rewired` already keeps its wire, unless this one is better.
+pub spec fn is_made(before: Farm, rewired: Set<Size>, change: Change, after: Farm) -> Bool {
   match change {
     :clear(runs) => differs_only_in_runs(before, after) and every i, run in before.runs {
       cleared = Run { ..run, weeds: WetDry { wet: 0.0, dry: 0.0 } }
@@ -11,7 +12,8 @@ pub spec fn is_made(before: Farm, change: Change, after: Farm) -> Bool {
     }
     :rewire(runs, ohms_per_km) => differs_only_in_runs(before, after)
       and every i, run in before.runs {
-        identical(after.runs[i], if runs.has(i) { Run { ..run, ohms_per_km } } else { run })
+        is_changed = runs.has(i) and (not rewired.has(i) or ohms_per_km < run.ohms_per_km)
+        identical(after.runs[i], if is_changed { Run { ..run, ohms_per_km } } else { run })
       }
     :close(at) => before.switches.get(at) is some(switch)
       and identical(after, Farm { ..before, switches: after.switches })
@@ -67,17 +69,28 @@ spec fn has_runs(farm: Farm, chosen: [Size], after: Farm) -> Bool {
   after.runs.size == runs.size and every i, run in runs {
     now = after.runs[i]
     is_cleared = any repair in chosen { clears(farm, repair, i) }
-    is_rewired = any repair in chosen { new_wire(farm, repair, i) is not none }
     identical(now, Run { ..run, weeds: now.weeds, ohms_per_km: now.ohms_per_km })
       and (is_cleared or identical(now.weeds, run.weeds))
-      and (is_rewired or identical(now.ohms_per_km, run.ohms_per_km))
+      and (is_rewired(farm, chosen, i) or identical(now.ohms_per_km, run.ohms_per_km))
       and (if is_cleared and i < farm.runs.size {
         identical(now.weeds, WetDry { wet: 0.0, dry: 0.0 })
       })
-      and if is_rewired and i < farm.runs.size {
-        any repair in chosen { identical(new_wire(farm, repair, i), some(now.ohms_per_km)) }
+      and if is_rewired(farm, chosen, i) and i < farm.runs.size {
+        is_lowest_wire(farm, chosen, i, now.ohms_per_km)
       }
   }
+}
+
+pub spec fn is_rewired(farm: Farm, chosen: [Size], run: Size) -> Bool {
+  any repair in chosen { new_wire(farm, repair, run) is not none }
+}
+
+// Says that one of the repairs gives the run this wire, and that none of them gives it a better.
+spec fn is_lowest_wire(farm: Farm, chosen: [Size], run: Size, ohms_per_km: F64) -> Bool {
+  (any repair in chosen { identical(new_wire(farm, repair, run), some(ohms_per_km)) })
+    and every repair in chosen {
+      not (new_wire(farm, repair, run) is some(other) and other < ohms_per_km)
+    }
 }
 
 spec fn clears(farm: Farm, repair: Size, run: Size) -> Bool {

@@ -323,3 +323,46 @@ test "a comment that ends in a bare carriage return doesn't hide the next line" 
       == refused("energizers main and solar are joined through run race, switch tie")
   })
 }
+
+test "rewirings that share a run are bought together, and it gets the better wire" {
+  quotes = """
+    target 3000
+    cow ohms=500 footing=50/250
+    energizer main shed rod curve=open:9500,500:8200,100:5200
+    stake rod ohms=20/60
+    run lane shed fork metres=900 ohms-per-km=140
+    run track shed dip metres=700 ohms-per-km=140
+    run east fork pines metres=1500 ohms-per-km=900
+    run middle fork creek metres=1400 ohms-per-km=900
+    run west dip totara metres=1300 ohms-per-km=900
+    paddock east lane east
+    paddock middle lane track middle
+    paddock west track west
+    repair renew-east cost=1100 rewire lane east ohms-per-km=11
+    repair renew-middle cost=800 rewire lane track middle ohms-per-km=35
+    repair renew-west cost=950 rewire track west ohms-per-km=11
+    """
+
+  expect answer(quotes, 3000).ends_with("""
+    Each repair by itself. Today the paddocks are 2,704 V short in all.
+    Rank  Repair             Cost  Restores  Loses  Still short
+       1  renew-east    $1,100.00         1      0      1,600 V
+       2  renew-middle    $800.00         1      0      1,630 V
+       3  renew-west      $950.00         1      0      1,905 V
+
+    The best plan within $3,000.00:
+      renew-east    $1,100.00
+      renew-middle    $800.00
+      renew-west      $950.00
+    Total           $2,850.00
+    It restores 3 paddocks: east, middle, west.
+
+    After these repairs:
+    Paddock  Result  Cow, wet  Cow, dry    Meter  Weakest point
+    east     pass     7,030 V   5,187 V  9,500 V  east at pines, when dry
+    middle   pass     6,707 V   5,009 V  9,500 V  middle at creek, when dry
+    west     pass     7,076 V   5,212 V  9,500 V  west at totara, when dry
+    Passing: 3 of 3 paddocks.
+
+    """)
+}

@@ -7,22 +7,33 @@ import ./wiring
 pub fn apply(farm: Farm, chosen: [Size]) -> Farm {
   claim effects.are_all_made(farm, chosen, result)
 
-  var repaired = Farm { ..farm, repairs: [] }
+  var repaired = Farm { ..farm, repairs: [] }, rewired = Set<Size>()
   for at, repair in chosen {
     invariant effects.are_all_made(farm, chosen[..at], repaired)
+    invariant every run: Size {
+      rewired.has(run) == effects.is_rewired(farm, chosen[..at], run)
+    }
 
-    make(edit repaired, farm.repairs[repair].change)
+    make(edit repaired, edit rewired, farm.repairs[repair].change)
   }
 
   repaired
 }
 
-fn make(edit farm: Farm, change: Change) {
-  claim effects.is_made(old farm, change, farm)
+// `rewired` is the runs that have new wire already. They only give it up for better.
+fn make(edit farm: Farm, edit rewired: Set<Size>, change: Change) {
+  claim effects.is_made(old farm, old rewired, change, farm)
+  claim every run: Size {
+    rewired.has(run) == ((old rewired).has(run) or (change is :rewire(runs, _) and runs.has(run)))
+  }
 
   match change {
     :clear(runs) => for run in runs { farm.runs[run].weeds = WetDry { wet: 0.0, dry: 0.0 } }
-    :rewire(runs, ohms_per_km) => for run in runs { farm.runs[run].ohms_per_km = ohms_per_km }
+    :rewire(runs, ohms_per_km) => for run in runs {
+      if rewired.add(run) or ohms_per_km < farm.runs[run].ohms_per_km {
+        farm.runs[run].ohms_per_km = ohms_per_km
+      }
+    }
     :close(switch) => farm.switches[switch].is_open = false
     :replace(energizer, curve) => farm.energizers[energizer].curve = curve
     :stake(stake) => farm.stakes.push(stake)
@@ -37,11 +48,7 @@ pub fn price(farm: Farm, chosen: [Size]) -> Money {
 // Says that one would undo the other, so that only one of them can be bought. Any other two repairs
 // give the same fence in either order.
 pub fn are_alternatives(a: Change, b: Change) -> Bool {
-  if a is :replace(first, _) and b is :replace(second, _) { return first == second }
-  a is :rewire(first, first_wire)
-    and b is :rewire(second, second_wire)
-    and first_wire != second_wire
-    and first.any(run => second.has(run))
+  a is :replace(first, _) and b is :replace(second, _) and first == second
 }
 
 // Says that the wiring is safe today, and would be after any of the repairs, whatever they cost.

@@ -39,9 +39,9 @@ test "a proposed run between two energizers is refused" {
   expect check_wiring(farm) fails wiring.Refusal.joined("main", "solar", ["run feed (proposed)"])
 }
 
-test "only different wires for one run, or two new energizers for one fence, are alternatives" {
+test "only two new energizers for one fence are alternatives" {
   (a, b, expected) = each(
-    ("rewire race creek ohms-per-km=11", "rewire creek ohms-per-km=20", true),
+    ("rewire race creek ohms-per-km=11", "rewire creek ohms-per-km=20", false),
     ("rewire race ohms-per-km=11", "rewire creek ohms-per-km=20", false),
     ("replace main curve=500:8000", "replace main curve=500:9000", true),
     ("replace main curve=500:8000", "replace solar curve=500:9000", false),
@@ -107,18 +107,37 @@ test "two proposed runs that only join energizers together are refused" {
 }
 
 type Stretch = race | creek | both
-type Wire = Int where 11 <= it <= 12
+type Wire = Int where 1 <= it <= 120  // Some are worse than the old wire.
 
-test "two rewirings are alternatives just when one would undo some of the other" (
-  quotes: [(Stretch, Wire); 2],
+test "a run gets the best wire of the rewirings that name it, whatever their order" (
+  quotes: [(Stretch, Wire); 3],
 ) {
-  var text: Text = today
+  var lines = List<Text>()
   for i, (stretch, wire) in quotes {
     runs = if stretch is :both { "race creek" } else { stretch.name }
-    text += "repair r{i} cost=1 rewire {runs} ohms-per-km={wire}\n"
+    lines.push("repair r{i} cost=1 rewire {runs} ohms-per-km={wire}\n")
   }
 
-  farm = farm_file.parse(text)
-  expect are_alternatives(farm.repairs[0].change, farm.repairs[1].change)
-    == (apply(farm, [0, 1]) != apply(farm, [1, 0]))
+  race = quotes.filter(quote => quote.0 != :creek).map(quote => quote.1).min() else 35
+  creek = quotes.filter(quote => quote.0 != :race).map(quote => quote.1).min() else 90
+  typed = today
+    .replace("km=35 weeds=3", "km={race} weeds=3")
+    .replace("km=90 weeds=5", "km={creek} weeds=5")
+
+  for order in [[0, 1, 2], [0, 2, 1], [1, 0, 2], [1, 2, 0], [2, 0, 1], [2, 1, 0]] {
+    farm = farm_file.parse(today + order.map(i => lines[i]).join(""))
+    expect not are_alternatives(farm.repairs[0].change, farm.repairs[1].change)
+    expect apply(farm, [0, 1, 2]) == farm_file.parse(typed)
+  }
+}
+
+test "new wire goes on even if it's worse than the old" {
+  farm = farm_file.parse(
+    today + """
+      repair thin cost=1 rewire race ohms-per-km=200
+      repair thinner cost=1 rewire race creek race ohms-per-km=300
+      """
+  )
+
+  expect apply(farm, [0, 1]).runs.map(run => run.ohms_per_km) == [200.0, 300.0]
 }
