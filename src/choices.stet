@@ -1,4 +1,4 @@
-// The choices of repairs that a budget allows.
+// The choices of repairs that a budget allows. Repairs that would join energizers aren't one.
 import ./farm { Dollars, Farm, Money }
 import ./repairs { are_alternatives }
 
@@ -16,6 +16,7 @@ pub spec fn allows(farm: Farm, budget: Dollars, chosen: [Size]) -> Bool {
       }
     })
     and cents(farm, chosen) <= budget.units
+    and repairs.are_safe(farm, chosen)
 }
 
 pub fn is_allowed(farm: Farm, budget: Dollars, chosen: [Size]) -> Bool {
@@ -36,7 +37,7 @@ pub fn is_allowed(farm: Farm, budget: Dollars, chosen: [Size]) -> Bool {
     }
   }
 
-  true
+  repairs.can_make(farm, chosen)
 }
 
 // The repairs that the budget would cover by themselves, and the rest.
@@ -88,6 +89,7 @@ spec fn are_before(listed: [List<Size>], end: Int) -> Bool {
 
 // Lists every choice that's allowed, or returns none if there are more than `limit`.
 pub fn all(farm: Farm, budget: Dollars, limit: Int) -> List<List<Size>>? {
+  proved require repairs.are_safe(farm, [])
   claim if result is some(listed) {
     every chosen: List<Size> {
       if allows(farm, budget, chosen) { listed.has(chosen) }

@@ -30,3 +30,15 @@ test "costs too large to add up are just over the budget" {
   line = "cost=90000000000000000 stake earth ohms=30/90"
   expect all(farm_with("repair a {line}\nrepair b {line}"), 90000000000000000, 99) == [[], [0], [1]]
 }
+
+test "repairs that make a join aren't a choice, though it takes all three" {
+  farm = farm_with("""
+    run gully ford ford metres=9 ohms-per-km=35
+    run ridge trig trig metres=9 ohms-per-km=35
+    repair feed cost=1 run shed ford metres=9 ohms-per-km=35
+    repair link cost=1 run ford trig metres=9 ohms-per-km=35
+    repair earth-it cost=1 run trig earth metres=9 ohms-per-km=35
+    """)
+
+  expect all(farm, 9, 7) == [[], [0], [1], [0, 1], [2], [0, 2], [1, 2]]
+}

@@ -27,7 +27,8 @@ Options is cli.Cli {
 }
 
 fn answer(text: Str, budget: Dollars? = none, tries: Tries? = none) -> Text {
-  // Joined energizers get no report, with or without a budget, and every other farm gets one.
+  // Energizers that are joined, or that one repair would join, get no report, with or without a
+  // budget. Every other farm gets one.
   claim succeeds == (farm_file.parse(text) returns farm and repairs.stays_safe(farm))
 
   // It's the report on that farm as it is today, and then the advice for that budget.

@@ -366,3 +366,57 @@ test "rewirings that share a run are bought together, and it gets the better wir
 
     """)
 }
+
+const dead_gully = """
+  target 3000
+  cow ohms=500 footing=50/250
+  energizer main shed rod curve=open:9500,500:8200,100:5200
+  stake rod ohms=20/60
+  energizer solar hut peg curve=open:8500,500:6000,100:2100
+  stake peg ohms=30/90
+  run race shed yards metres=800 ohms-per-km=35 weeds=0.3/0.05
+  run boundary hut trig metres=600 ohms-per-km=35 weeds=0.2/0.1
+  run gully ford willows metres=500 ohms-per-km=35
+  paddock home race
+  paddock runoff boundary
+  paddock gully gully
+
+  """
+
+const two_feeds = """
+  repair from-yards cost=700 run yards ford metres=900 ohms-per-km=35
+  repair from-trig cost=300 run trig willows metres=400 ohms-per-km=35
+
+  """
+
+test "a farm gets its report, though two of its quotes would make a join together" {
+  expect answer(dead_gully + two_feeds) == """
+    Target: 3,000 V across a cow, in both wet and dry ground.
+
+    Energizer  Ground   Output  Current  Lost at the earth
+    main       wet     9,323 V    2.2 A               44 V
+    main       dry     9,470 V    0.4 A               22 V
+    solar      wet     8,293 V    1.0 A               29 V
+    solar      dry     8,395 V    0.5 A               45 V
+
+    Paddock  Result  Cow, wet  Cow, dry    Meter  Weakest point
+    home     pass     6,858 V   5,152 V  9,442 V  race at yards, when dry
+    runoff   pass     5,144 V   3,922 V  8,345 V  boundary at trig, when dry
+    gully    FAIL         0 V       0 V      0 V  gully is dead
+    Passing: 2 of 3 paddocks.
+
+    Dead section  Why
+    gully         not wired to any energizer
+
+    """
+}
+
+test "one quote that makes a join by itself still gets the farm refused" with scenarios {
+  with_tool(() => {
+    across = "repair straight-across cost=5000 run yards trig metres=4000 ohms-per-km=35"
+    expect run_command(each("-", "- --budget 1000"), input: dead_gully + two_feeds + across)
+      == refused(
+        "energizers main and solar are joined through run race, run straight-across (proposed), run boundary"
+      )
+  })
+}

@@ -5,6 +5,7 @@ import ./repairs
 import ./search
 import ./survey { Finding }
 import ./trial { Trial }
+import ./wiring
 
 // `is_certain` says that every choice within the budget was tried.
 pub data Plan { best: Trial, is_certain: Bool }
@@ -29,13 +30,17 @@ pub fn pick(farm: Farm, budget: Dollars, tries: Int) -> Plan {
       and trial.of(farm, survey.of(farm).findings, result.best.chosen) == result.best
   }
 
+  // It joins no two energizers, and shorts none out.
+  claim if succeeds { wiring.is_safe(repairs.apply(farm, result.best.chosen)) }
+
   // No stock gets out because of it.
   claim if succeeds {
     survey.of(repairs.apply(farm, result.best.chosen)) returns after
       and trial.keeps_passing(survey.of(farm).findings, after.findings)
   }
 
-  // Nothing else within the budget restores more paddocks, or as many for less, or wins the tie.
+  // No other safe choice within the budget restores more paddocks, or as many for less, or wins the
+  // tie.
   claim if succeeds and result.is_certain {
     every chosen: List<Size> {
       if allows(farm, budget, chosen)

@@ -1,6 +1,7 @@
 // What repairs do to a farm. A choice of repairs is a list of their positions in `Farm.repairs`.
 import ./farm { Change, Farm, Money, WetDry }
 import ./effects
+import ./joins { Link }
 import ./wiring
 
 // Returns the farm as it would be after these repairs, with none left on offer.
@@ -51,50 +52,44 @@ pub fn are_alternatives(a: Change, b: Change) -> Bool {
   a is :replace(first, _) and b is :replace(second, _) and first == second
 }
 
-// Says that the wiring is safe today, and would be after any of the repairs, whatever they cost.
-pub spec fn stays_safe(farm: Farm) -> Bool {
-  wiring.is_safe(farm) and every chosen: List<Size> {
-    if apply(farm, chosen) returns after { wiring.is_safe(after) }
-  }
+// Says that with these repairs made, no two energizers would be joined, and none shorted out.
+pub spec fn are_safe(farm: Farm, chosen: [Size]) -> Bool {
+  added = effects.new_runs(farm, chosen).map(run => run.ends)
+  wiring.keeps_apart(wiring.links_of(farm) + added, farm.energizers)
 }
 
-// Checks today's wiring, and then that with every proposed run in place. Taking wire away joins
-// nothing, so after this, any choice of repairs is safe.
+// This is asked of every choice, so it doesn't build the repaired farm.
+pub fn can_make(farm: Farm, chosen: [Size]) -> Bool {
+  claim result == are_safe(farm, chosen)
+
+  added: List<Link> = chosen.filter_map(repair => if farm.repairs[repair].change is :run(run) {
+    run.ends
+  } else {
+    none
+  })
+
+  wiring.can_add(farm, added)
+}
+
+// Says that the wiring is safe today, and would be after any one repair, whatever it costs.
+pub spec fn stays_safe(farm: Farm) -> Bool {
+  wiring.is_safe(farm) and every repair in 0..farm.repairs.size { are_safe(farm, [repair]) }
+}
+
+// Checks today's wiring, and then that with each repair by itself.
 pub fn check_wiring(farm: Farm) {
   claim succeeds == stays_safe(farm)
 
   wiring.check(farm)
-  everything: List<Size> = List.filled_by(farm.repairs.size, repair => repair)
-  fullest = apply(farm, everything)
-  wiring.check(fullest)
-  prove every chosen: List<Size> {
-    if apply(farm, chosen) returns after { wiring.is_safe(after) }
-  } by {
-    if apply(farm, chosen) returns after {
-      fewer_repairs_are_safe(farm, everything, fullest, chosen, after)
+
+  // Taking wire away joins nothing, so this one look is enough for most farms.
+  if can_make(farm, everything(farm)) { return }
+
+  for repair, offer in farm.repairs {
+    if offer.change is :run(_) and not can_make(farm, [repair]) {
+      wiring.check(apply(farm, [repair]))
     }
   }
 }
 
-proof fn fewer_repairs_are_safe(
-  farm: Farm,
-  everything: [Size],
-  fullest: Farm,
-  chosen: [Size],
-  after: Farm,
-) {
-  require everything.size == farm.repairs.size, every i, repair in everything { repair == i }
-  require effects.are_all_made(farm, everything, fullest), effects.are_all_made(farm, chosen, after)
-  require wiring.is_safe(fullest)
-  claim wiring.is_safe(after)
-
-  prove every repair in chosen {
-    if repair < farm.repairs.size { everything[repair] == repair }
-  }
-
-  prove every run in effects.new_runs(farm, chosen) {
-    any other in effects.new_runs(farm, everything) { other.ends == run.ends }
-  }
-
-  wiring.less_wire_is_safe(after, fullest)
-}
+fn everything(farm: Farm) -> List<Size> { List.filled_by(farm.repairs.size, repair => repair) }

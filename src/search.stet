@@ -90,7 +90,7 @@ fn sites(farm: Farm, change: Change) -> List<Size> {
   }
 }
 
-// Every repair that the budget would cover by itself, with the dearest of any alternatives.
+// Every repair that the budget would cover by itself, with the dearest of any that clash.
 fn fullest(farm: Farm, budget: Dollars) -> List<Size> {
   affordable = choices.by_price(farm, budget).within
   var chosen = List<Size>()

@@ -16,7 +16,7 @@ pub data Trial {
 
 // `today` is the farm's own findings. Fails with a `wiring.Refusal` if the result isn't safe.
 pub fn of(farm: Farm, today: [Finding], chosen: [Size]) -> Trial {
-  claim if repairs.stays_safe(farm) { succeeds }
+  claim succeeds == repairs.are_safe(farm, chosen)
   claim if succeeds {
     result.chosen == chosen
       and result.cost == repairs.price(farm, chosen)
@@ -53,7 +53,7 @@ pub fn of(farm: Farm, today: [Finding], chosen: [Size]) -> Trial {
 
 // Tries them side by side, on all the cores.
 pub fn of_each(farm: Farm, today: [Finding], candidates: [List<Size>]) -> List<Trial> {
-  claim if repairs.stays_safe(farm) { succeeds }
+  claim if (every chosen in candidates { repairs.are_safe(farm, chosen) }) { succeeds }
   claim if succeeds {
     result.size == candidates.size and every i, chosen in candidates {
       result[i].chosen == chosen and of(farm, today, chosen) == result[i]

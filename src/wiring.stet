@@ -24,62 +24,84 @@ fn route_text(through: [Text]) -> Text {
 }
 
 // An open switch counts, since anyone walking past can close it.
-pub spec fn are_wired(farm: Farm, a: Int, b: Int) -> Bool {
-  are_joined(farm.runs.map(run => run.ends) + farm.switches.map(switch => switch.ends), a, b)
+pub spec fn links_of(farm: Farm) -> [Link] {
+  farm.runs.map(run => run.ends) + farm.switches.map(switch => switch.ends)
 }
 
-spec fn are_apart(farm: Farm, a: Energizer, b: Energizer) -> Bool {
-  not are_wired(farm, a.live, b.live)
-    and not are_wired(farm, a.live, b.earth)
-    and not are_wired(farm, a.earth, b.live)
-    and not are_wired(farm, a.earth, b.earth)
+spec fn are_apart(links: [Link], a: Energizer, b: Energizer) -> Bool {
+  not are_joined(links, a.live, b.live)
+    and not are_joined(links, a.live, b.earth)
+    and not are_joined(links, a.earth, b.live)
+    and not are_joined(links, a.earth, b.earth)
 }
 
-pub spec fn is_safe(farm: Farm) -> Bool {
-  every i, energizer in farm.energizers {
-    not are_wired(farm, energizer.live, energizer.earth)
-      and every earlier in 0..i { are_apart(farm, farm.energizers[earlier], energizer) }
+// Says that the links join no two energizers, and short none out.
+pub spec fn keeps_apart(links: [Link], energizers: [Energizer]) -> Bool {
+  every i, energizer in energizers {
+    not are_joined(links, energizer.live, energizer.earth)
+      and every earlier in 0..i { are_apart(links, energizers[earlier], energizer) }
   }
 }
+
+pub spec fn is_safe(farm: Farm) -> Bool { keeps_apart(links_of(farm), farm.energizers) }
 
 pub fn check(farm: Farm) {
   claim succeeds == is_safe(farm)
 
-  group_of = joins.groups(farm.posts.size, all_links(farm))
+  join = find_join(farm, all_links(farm)) else return
+  (first, second) = (farm.energizers[join.first].name, farm.energizers[join.second].name)
+  through = route(farm, join.terminals.from, join.terminals.to)
+  if join.first == join.second { fail Refusal.shorted(first, through) }
+  fail Refusal.joined(first, second, through)
+}
+
+// Says whether the wiring would be safe with these links as well.
+pub fn can_add(farm: Farm, added: [Link]) -> Bool {
+  claim result == keeps_apart(links_of(farm) + added, farm.energizers)
+
+  find_join(farm, all_links(farm) + added) is none
+}
+
+// `first` and `second` are the same energizer if it's shorted out.
+data Join { first: Size, second: Size, terminals: Link }
+
+fn find_join(farm: Farm, links: [Link]) -> Join? {
+  claim (result is none) == keeps_apart(links, farm.energizers)
+
+  group_of = joins.groups(farm.posts.size, links)
   for i, energizer in farm.energizers {
     if group_of[energizer.live] == group_of[energizer.earth] {
-      fail Refusal.shorted(energizer.name, route(farm, energizer.live, energizer.earth))
+      terminals = Link { from: energizer.live, to: energizer.earth }
+      return Join { first: i, second: i, terminals }
     }
 
     for earlier in 0..i {
-      other = farm.energizers[earlier]
-      if joined_terminals(group_of, other, energizer) is some(ends) {
-        fail Refusal.joined(other.name, energizer.name, route(farm, ends.from, ends.to))
+      if joined_terminals(group_of, farm.energizers[earlier], energizer) is some(terminals) {
+        return Join { first: earlier, second: i, terminals }
       }
     }
   }
+
+  none
 }
 
-pub proof fn less_wire_is_safe(less: Farm, more: Farm) {
-  require is_safe(more)
-  require less.energizers.size == more.energizers.size
-  require every i, energizer in less.energizers {
-    energizer.live == more.energizers[i].live and energizer.earth == more.energizers[i].earth
-  }
+pub proof fn less_wire_is_safe(
+  less: [Link],
+  energizers: [Energizer],
+  more: [Link],
+  others: [Energizer],
+) {
+  require every link in less { more.has(link) }
+  require energizers.size == others.size,
+    every i, energizer in energizers {
+      energizer.live == others[i].live and energizer.earth == others[i].earth
+    }
 
-  require every run in less.runs {
-    any other in more.runs { other.ends == run.ends }
-  }
-
-  require every switch in less.switches {
-    any other in more.switches { other.ends == switch.ends }
-  }
-
-  claim is_safe(less)
+  claim if keeps_apart(more, others) { keeps_apart(less, energizers) }
 
   prove every a: Size {
     every b: Size {
-      if are_wired(less, a, b) { are_wired(more, a, b) }
+      if are_joined(less, a, b) { are_joined(more, a, b) }
     }
   }
 }

@@ -1,0 +1,121 @@
+// Checks plans for drawn quotes that overlap, against a model that tries every set of them. The
+// model finds joins by spreading out from each terminal, and types each repaired farm out afresh.
+import ./farm { Dollars, Money }
+import ./farm_file
+import ./plan
+import ./repairs
+import ./survey
+
+// Each of the blocks is dead today, and there's an open switch between the last two.
+type Block = gully | ridge | swamp | drain
+type Terminal = shed | rod | hut | peg
+type Start = terminal(Terminal) | block(Block)
+type Wire = Int where 1 <= it <= 3  // in 400s of ohms per km, where today's is 800
+type Work = run(Start, Block) | rewire(Block, Block, Wire)
+type Cost = Int where 0 <= it <= 3
+type Budget = Int where 0 <= it <= 12
+data Quote { work: Work, cost: Cost }
+
+fn Start.post(self) -> Str {
+  match self {
+    :terminal(terminal) => terminal.name
+    :block(block) => block.name
+  }
+}
+
+fn run_text(from: Start, to: Block) -> Text { "{from.post()} {to.name} metres=100 ohms-per-km=35" }
+
+// The farm with this work done.
+fn farm_text(done: [Quote]) -> Text {
+  var text = """
+    target 3000
+    cow ohms=500 footing=50/250
+    energizer main shed rod curve=open:9500,500:8200,100:5200
+    energizer solar hut peg curve=open:8500,500:6000,100:2100
+    stake rod ohms=20/60
+    stake peg ohms=30/90
+    switch cutout swamp drain open
+
+    """
+
+  for block in Block.all {
+    wires = done.filter_map(quote => match quote.work {
+      :rewire(a, b, wire) if a == block or b == block => wire
+      else => none
+    })
+
+    (name, ohms) = (block.name, 400 * (wires.min() else 2))
+    text += "run {name} {name} {name}-end metres=900 ohms-per-km={ohms}\npaddock {name} {name}\n"
+  }
+
+  for i, quote in done {
+    if quote.work is :run(from, to) { text += "run new{i} {run_text(from, to)}\n" }
+  }
+
+  text
+}
+
+fn offers_text(quotes: [Quote]) -> Text {
+  var text = ""
+  for i, quote in quotes {
+    text += "repair q{i} cost={quote.cost} " + match quote.work {
+      :run(from, to) => "run {run_text(from, to)}\n"
+      :rewire(a, b, wire) => "rewire {a.name} {b.name} ohms-per-km={400 * wire}\n"
+    }
+  }
+
+  text
+}
+
+fn makes_a_join(done: [Quote]) -> Bool {
+  var links: List<(Str, Str)> = [("swamp", "drain")]
+  for quote in done {
+    if quote.work is :run(from, to) { links.push((from.post(), to.name)) }
+  }
+
+  Terminal.all.any(terminal => {
+    var reached = Set<Text>()
+    reached.add(terminal.name)
+    for _ in links {
+      for (a, b) in links {
+        if reached.has(a) or reached.has(b) { reached.extend([a, b]) }
+      }
+    }
+
+    Terminal.all.count(other => reached.has(other.name)) > 1
+  })
+}
+
+// Lower is better. No paddock passes today, so none can be lost.
+fn score(done: [Quote]) -> (Int, Int) {
+  findings = survey.of(farm_file.parse(farm_text(done))).findings
+  (-findings.count(finding => finding.passes), done.sum(quote => quote.cost))
+}
+
+fn subsets(quotes: [Quote]) -> List<List<Quote>> {
+  var sets: List<List<Quote>> = [[]]
+  for quote in quotes { sets += sets.map(set => set + [quote]) }
+  sets
+}
+
+test "no plan makes a join, and the best is the best of the sets that don't" (
+  feeds: [(Terminal, Block, Cost); 2],
+  others: [Quote; 4],
+  budget: Budget,
+) {
+  quotes = feeds.map(((from, to, cost)) => Quote { work: :run(:terminal(from), to), cost }) + others
+  farm = farm_file.parse(farm_text([]) + offers_text(quotes))
+  repairs.check_wiring(farm)
+
+  safe =
+    subsets(quotes).filter(set => set.sum(quote => quote.cost) <= budget and not makes_a_join(set))
+  dollars: Dollars = Money.units(100 * budget)
+  for tries in [1, max(safe.size - 1, 1), safe.size] {
+    picked = plan.pick(farm, dollars, tries)
+    bought = picked.best.chosen.map(repair => quotes[repair])
+    expect safe.has(bought)
+    expect score(bought) == (-picked.best.restored, picked.best.cost.units / 100)
+    expect picked.is_certain == (tries == safe.size)
+    if picked.is_certain { expect score(bought) == safe.map(score).min() }
+  }
+}
