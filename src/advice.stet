@@ -11,7 +11,12 @@ import ./trial
 pub fn of(farm: Farm, today: [Finding], budget: Dollars, tries: Int) -> Text {
   claim if repairs.stays_safe(farm) { succeeds }
 
-  ranking(farm, today, budget) + "\n" + recommendation(farm, today, budget, tries)
+  ranking(farm, today, budget) + warning(farm) + "\n" + recommendation(farm, today, budget, tries)
+}
+
+fn warning(farm: Farm) -> Text {
+  join = repairs.join_by_all(farm) else return ""
+  "Warning: with every proposed run built, {join}.\n"
 }
 
 fn dollars_text(amount: Money) -> Text { "${amount.text().with_commas()}" }

@@ -420,3 +420,148 @@ test "one quote that makes a join by itself still gets the farm refused" with sc
       )
   })
 }
+
+test "both feeds are ranked, one is bought, and a warning says what both would do" {
+  expect answer(dead_gully + two_feeds, 1000).ends_with("""
+    Each repair by itself. Today the paddocks are 3,000 V short in all.
+    Rank  Repair         Cost  Restores  Loses  Still short
+       1  from-trig   $300.00         1      0          0 V
+       2  from-yards  $700.00         1      0          0 V
+    Warning: with every proposed run built, energizers main and solar are joined through run race, run from-yards (proposed), run gully, run from-trig (proposed), run boundary.
+
+    The best plan within $1,000.00:
+      from-trig  $300.00
+    Total        $300.00
+    It restores 1 paddock: gully.
+
+    After these repairs:
+    Paddock  Result  Cow, wet  Cow, dry    Meter  Weakest point
+    home     pass     6,858 V   5,152 V  9,442 V  race at yards, when dry
+    runoff   pass     5,144 V   3,922 V  8,345 V  boundary at trig, when dry
+    gully    pass     4,950 V   3,809 V  8,345 V  gully at ford, when dry
+    Passing: 3 of 3 paddocks.
+
+    """)
+}
+
+test "feeds on each side of an open switch aren't a choice together, tried or searched for" {
+  input = dead_gully + """
+    run ridge saddle tops metres=700 ohms-per-km=35
+    switch cutout willows saddle open
+    paddock ridge ridge
+    repair feed-gully cost=400 run yards ford metres=500 ohms-per-km=35
+    repair feed-ridge cost=250 run trig tops metres=300 ohms-per-km=35
+    """
+
+  certain = answer(input, 1000, 3)
+  expect certain.ends_with("""
+    Each repair by itself. Today the paddocks are 6,000 V short in all.
+    Rank  Repair         Cost  Restores  Loses  Still short
+       1  feed-ridge  $250.00         1      0      3,000 V
+       2  feed-gully  $400.00         1      0      3,000 V
+    Warning: with every proposed run built, energizers main and solar are joined through run race, run feed-gully (proposed), run gully, switch cutout, run ridge, run feed-ridge (proposed), run boundary.
+
+    The best plan within $1,000.00:
+      feed-ridge  $250.00
+    Total         $250.00
+    It restores 1 paddock: ridge.
+
+    After these repairs:
+    Paddock  Result  Cow, wet  Cow, dry    Meter  Weakest point
+    home     pass     6,858 V   5,152 V  9,442 V  race at yards, when dry
+    runoff   pass     5,144 V   3,922 V  8,345 V  boundary at trig, when dry
+    gully    FAIL         0 V       0 V      0 V  gully is dead
+    ridge    pass     4,929 V   3,797 V  8,345 V  ridge at saddle, when dry
+    Passing: 3 of 4 paddocks.
+
+    """)
+
+  expect answer(input, 1000, 2) == certain.replace(
+    "The best plan within $1,000.00:\n",
+    "The best plan found within $1,000.00:\nThere were over 2 choices, so a better plan may have been missed. Raise --tries to try more.\n",
+  )
+}
+
+test "a plan may have two of three runs that make a join" {
+  input = dead_gully + """
+    run ridge saddle tops metres=700 ohms-per-km=35
+    paddock ridge ridge
+    repair feed-gully cost=400 run yards ford metres=500 ohms-per-km=35
+    repair link cost=100 run willows saddle metres=120 ohms-per-km=35
+    repair feed-ridge cost=450 run trig tops metres=560 ohms-per-km=35
+    """
+
+  expect answer(input, 1000).ends_with("""
+    Each repair by itself. Today the paddocks are 6,000 V short in all.
+    Rank  Repair         Cost  Restores  Loses  Still short
+       1  feed-gully  $400.00         1      0      3,000 V
+       2  feed-ridge  $450.00         1      0      3,000 V
+       3  link        $100.00         0      0      6,000 V
+    Warning: with every proposed run built, energizers main and solar are joined through run race, run feed-gully (proposed), run gully, run link (proposed), run ridge, run feed-ridge (proposed), run boundary.
+
+    The best plan within $1,000.00:
+      feed-gully  $400.00
+      link        $100.00
+    Total         $500.00
+    It restores 2 paddocks: gully, ridge.
+
+    After these repairs:
+    Paddock  Result  Cow, wet  Cow, dry    Meter  Weakest point
+    home     pass     6,858 V   5,152 V  9,442 V  race at yards, when dry
+    runoff   pass     5,144 V   3,922 V  8,345 V  boundary at trig, when dry
+    gully    pass     6,519 V   4,962 V  9,442 V  gully at willows, when dry
+    ridge    pass     6,266 V   4,817 V  9,442 V  ridge at tops, when dry
+    Passing: 4 of 4 paddocks.
+
+    """)
+}
+
+test "quotes that would short an energizer out get a warning too" {
+  input = """
+    target 3000
+    cow ohms=500 footing=50/250
+    energizer main shed rod curve=open:9500,500:8200,100:5200
+    stake rod ohms=20/60
+    run race shed yards metres=800 ohms-per-km=35 weeds=0.3/0.05
+    run spare ford willows metres=500 ohms-per-km=35
+    paddock home race
+    paddock gully spare
+    repair liven cost=200 run yards ford metres=250 ohms-per-km=35
+    repair earth-it cost=90 run rod willows metres=100 ohms-per-km=35
+    repair bigger cost=1900 replace main curve=open:9800,500:9000,100:7000
+    """
+
+  expect answer(input, 500).ends_with("""
+    Each repair by itself. Today the paddocks are 3,000 V short in all.
+    Rank  Repair       Cost  Restores  Loses  Still short
+       1  liven     $200.00         1      0          0 V
+       2  earth-it   $90.00         0      0      3,000 V
+    Over the budget: bigger.
+    Warning: with every proposed run built, energizer main's live terminal is joined to its own earth through run race, run liven (proposed), run spare, run earth-it (proposed).
+
+    The best plan within $500.00:
+      liven  $200.00
+    Total    $200.00
+    It restores 1 paddock: gully.
+
+    After these repairs:
+    Paddock  Result  Cow, wet  Cow, dry    Meter  Weakest point
+    home     pass     6,858 V   5,152 V  9,442 V  race at yards, when dry
+    gully    pass     6,601 V   5,008 V  9,442 V  spare at willows, when dry
+    Passing: 2 of 2 paddocks.
+
+    """)
+}
+
+test "the warning counts runs that are over the budget, even if there's nothing to buy" {
+  warning = "Warning: with every proposed run built, energizers main and solar are joined through run race, run from-yards (proposed), run gully, run from-trig (proposed), run boundary.\n"
+  expect answer(dead_gully + two_feeds, 300)
+    .contains("Over the budget: from-yards.\n{warning}\nThe best")
+  expect answer(dead_gully.replace("paddock gully gully", "") + two_feeds, 0)
+    .ends_with("Over the budget: from-yards, from-trig.\n{warning}\nNo paddock needs restoring.\n")
+}
+
+test "two feeds from one energizer get no warning" {
+  expect not answer(dead_gully + two_feeds.replace("run trig", "run shed"), 1000)
+    .contains("Warning")
+}

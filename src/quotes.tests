@@ -106,6 +106,7 @@ test "no plan makes a join, and the best is the best of the sets that don't" (
   quotes = feeds.map(((from, to, cost)) => Quote { work: :run(:terminal(from), to), cost }) + others
   farm = farm_file.parse(farm_text([]) + offers_text(quotes))
   repairs.check_wiring(farm)
+  expect (repairs.join_by_all(farm) is not none) == makes_a_join(quotes)
 
   safe =
     subsets(quotes).filter(set => set.sum(quote => quote.cost) <= budget and not makes_a_join(set))

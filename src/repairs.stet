@@ -92,4 +92,12 @@ pub fn check_wiring(farm: Farm) {
   }
 }
 
+// The join that all the proposed runs would make together, whatever they cost.
+pub fn join_by_all(farm: Farm) -> wiring.Refusal? {
+  claim (result is none) == are_safe(farm, everything(farm))
+
+  wiring.check(apply(farm, everything(farm))) catch refusal { return refusal }
+  none
+}
+
 fn everything(farm: Farm) -> List<Size> { List.filled_by(farm.repairs.size, repair => repair) }
