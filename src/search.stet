@@ -48,7 +48,7 @@ fn Search.pare_down(edit self) {
   claim if repairs.stays_safe(old @farm) { succeeds }
   claim identical(@farm, old @farm)
 
-  var from = trial.of(@farm, @today, fullest(@farm, @budget))
+  var from = best_fullest(@farm, @today, @budget)
   @consider(from)
   while not from.chosen.is_empty() {
     fewer = from.chosen.map(repair => without(@farm, from.chosen, repair))
@@ -100,6 +100,41 @@ fn fullest(farm: Farm, budget: Dollars) -> List<Size> {
   }
 
   chosen
+}
+
+// Where the new runs can't all be built, the dearest needn't be the ones that work. So each that
+// was left out is tried in place of those that it would make a join with.
+fn best_fullest(farm: Farm, today: [Finding], budget: Dollars) -> Trial {
+  claim if repairs.stays_safe(farm) { succeeds and repairs.are_safe(farm, result.chosen) }
+
+  var best = trial.of(farm, today, fullest(farm, budget))
+  others = best.chosen.filter(repair => farm.repairs[repair].change is not :run(_))
+  runs =
+    choices.by_price(farm, budget).within.filter(repair => farm.repairs[repair].change is :run(_))
+  for run in runs {
+    if best.chosen.has(run) { continue }
+
+    // It's the last run of a join that gives way, so they're offered in both orders.
+    built = runs.filter(each => best.chosen.has(each))
+    for order in [built, built.reversed()] {
+      chosen = (copy others + buildable(farm, [run] + order + copy runs)).sorted()
+      if not choices.is_allowed(farm, no_limit, chosen) { continue }
+      next = trial.of(farm, today, chosen)
+      if is_more_promising(next, best) { best = next }
+    }
+  }
+
+  best
+}
+
+// Takes each of the new runs in turn, unless it would make a join with those already taken.
+fn buildable(farm: Farm, runs: [Size]) -> List<Size> {
+  var taken = List<Size>()
+  for run in runs {
+    if not taken.has(run) and repairs.can_make(farm, copy taken + [run]) { taken.push(run) }
+  }
+
+  taken
 }
 
 // How much a repair would be missed. One that the farm is better without is lowest. Then they go by

@@ -194,3 +194,43 @@ test "giving up a block's only feed gives up the work in that block, and no othe
   feed: Size = each(0, 1)
   expect without(farm, [feed, 2, 3, 4, 5, 6, 7], feed) == [5, 6, 7]
 }
+
+// Only main can power the block, and only once it's all been cleared.
+fn weedy_block(feeds: Str) -> Farm {
+  var text = """
+    target 3000
+    cow ohms=500 footing=100/100
+    energizer main shed earth curve=open:9000,25:1800
+    energizer solar hut rod curve=500:2000
+    stake earth ohms=100/100
+    stake rod ohms=100/100
+    run race shed gate metres=2000 ohms-per-km=100
+    run spare barn barn metres=10 ohms-per-km=35
+    paddock home race
+
+    """
+
+  for i, feed in feeds.split(',').list() {
+    text += "repair feed{i} {feed} metres=10 ohms-per-km=35\n"
+  }
+
+  for i in 0..20 {
+    text += "run r{i} p{i} p{i + 1} metres=200 ohms-per-km=35 weeds=40/10\npaddock k{i} r{i}\n"
+    text += "repair spray{i} cost={100 + 10 * i} clear r{i}\n"
+  }
+
+  farm_file.parse(text)
+}
+
+test "it finds the feed that works for a weedy block, whatever the feeds that clash with it cost" {
+  feeds = each(
+    "cost=300 run gate p0, cost=700 run hut p20",
+    "cost=700 run gate p0, cost=300 run hut p20",
+    "cost=300 run gate p0, cost=700 run earth p20",
+    "cost=300 run gate p0, cost=700 run hut p20, cost=800 run hut p10",
+    "cost=600 run gate barn, cost=100 run barn p0, cost=500 run hut p20",
+    "cost=500 run hut p20, cost=600 run gate barn, cost=100 run barn p0",
+  )
+
+  expect plan.pick(weedy_block(feeds), 9000, 2000).best.restored == 20
+}
