@@ -44,6 +44,7 @@ pub fn is_allowed(farm: Farm, budget: Dollars, chosen: [Size]) -> Bool {
 pub data ByPrice { within: List<Size> = [], over: List<Size> = [] }
 
 pub fn by_price(farm: Farm, budget: Dollars) -> ByPrice {
+  claim every listed in result.within { listed < farm.repairs.size }
   claim every i, repair in farm.repairs {
     result.within.count(listed => listed == i) == Int(repair.cost <= budget)
       and result.over.count(listed => listed == i) == Int(repair.cost > budget)
@@ -179,4 +180,14 @@ proof fn one_more_repair(
   require has_all_before(farm, budget, listed, repair)
   require has_each_with(farm, budget, listed, longer, repair)
   claim has_all_before(farm, budget, listed + longer, repair + 1)
+
+  prove every chosen: List<Size> {
+    if chosen.size > 0 and repairs.are_safe(farm, chosen) {
+      repairs.are_safe(farm, chosen[..chosen.size - 1])
+    }
+  } by {
+    if chosen.size > 0 {
+      repairs.fewer_are_safe(farm, chosen[..chosen.size - 1], chosen)
+    }
+  }
 }

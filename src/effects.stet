@@ -2,19 +2,14 @@
 import ./curve { Curve }
 import ./farm { Change, Energizer, Farm, Run, Switch, WetDry }
 
-// Says that the change was made to all that it names, and that nothing else changed. A run that
-// was `rewired` already keeps its wire, unless this one is better.
+// Says that the change was made to all that it names, and that nothing else changed.
 pub spec fn is_made(before: Farm, rewired: Set<Size>, change: Change, after: Farm) -> Bool {
   match change {
     :clear(runs) => differs_only_in_runs(before, after) and every i, run in before.runs {
       cleared = Run { ..run, weeds: WetDry { wet: 0.0, dry: 0.0 } }
       identical(after.runs[i], if runs.has(i) { cleared } else { run })
     }
-    :rewire(runs, ohms_per_km) => differs_only_in_runs(before, after)
-      and every i, run in before.runs {
-        is_changed = runs.has(i) and (not rewired.has(i) or ohms_per_km < run.ohms_per_km)
-        identical(after.runs[i], if is_changed { Run { ..run, ohms_per_km } } else { run })
-      }
+    :rewire(runs, ohms_per_km) => is_rewiring(before, rewired, runs, ohms_per_km, after)
     :close(at) => before.switches.get(at) is some(switch)
       and identical(after, Farm { ..before, switches: after.switches })
       and after.switches == before.switches.with_item_at(at, Switch { ..switch, is_open: false })
@@ -28,6 +23,20 @@ pub spec fn is_made(before: Farm, rewired: Set<Size>, change: Change, after: Far
       and identical(after.stakes[..], before.stakes + [stake])
     :run(run) => identical(after, Farm { ..before, runs: after.runs })
       and identical(after.runs[..], before.runs + [run])
+  }
+}
+
+// A run that was `rewired` already keeps its wire, unless this one is better.
+pub spec fn is_rewiring(
+  before: Farm,
+  rewired: Set<Size>,
+  runs: [Size],
+  ohms_per_km: F64,
+  after: Farm,
+) -> Bool {
+  differs_only_in_runs(before, after) and every i, run in before.runs {
+    is_changed = runs.has(i) and (not rewired.has(i) or ohms_per_km < run.ohms_per_km)
+    identical(after.runs[i], if is_changed { Run { ..run, ohms_per_km } } else { run })
   }
 }
 
@@ -132,5 +141,28 @@ spec fn new_curve(farm: Farm, repair: Size, energizer: Size) -> Curve? {
     curve
   } else {
     none
+  }
+}
+
+// However two files list the same repairs, making them leaves no run with better wire in one than
+// in the other.
+pub proof fn order_changes_no_wire(
+  a: Farm,
+  in_a: [Size],
+  b: Farm,
+  in_b: [Size],
+  after_a: Farm,
+  after_b: Farm,
+) {
+  require identical(a.runs, b.runs), are_among(a, in_a, b, in_b), are_among(b, in_b, a, in_a)
+  require are_all_made(a, in_a, after_a), are_all_made(b, in_b, after_b)
+  claim every i in 0..a.runs.size {
+    not (after_a.runs[i].ohms_per_km < after_b.runs[i].ohms_per_km)
+  }
+}
+
+spec fn are_among(a: Farm, in_a: [Size], b: Farm, in_b: [Size]) -> Bool {
+  every repair in in_a {
+    any other in in_b { identical(change_of(a, repair), change_of(b, other)) }
   }
 }

@@ -31,7 +31,9 @@ pub fn pick(farm: Farm, budget: Dollars, tries: Int) -> Plan {
   }
 
   // It joins no two energizers, and shorts none out.
-  claim if succeeds { wiring.is_safe(repairs.apply(farm, result.best.chosen)) }
+  claim if succeeds and repairs.apply(farm, result.best.chosen) returns after {
+    wiring.is_safe(after)
+  }
 
   // No stock gets out because of it.
   claim if succeeds {

@@ -7,6 +7,7 @@ import ./wiring
 // Returns the farm as it would be after these repairs, with none left on offer.
 pub fn apply(farm: Farm, chosen: [Size]) -> Farm {
   claim effects.are_all_made(farm, chosen, result)
+  claim wiring.is_safe(result) == are_safe(farm, chosen)
 
   var repaired = Farm { ..farm, repairs: [] }, rewired = Set<Size>()
   for at, repair in chosen {
@@ -18,6 +19,7 @@ pub fn apply(farm: Farm, chosen: [Size]) -> Farm {
     make(edit repaired, edit rewired, farm.repairs[repair].change)
   }
 
+  proof safe_once_made(farm, chosen, repaired)
   repaired
 }
 
@@ -30,7 +32,12 @@ fn make(edit farm: Farm, edit rewired: Set<Size>, change: Change) {
 
   match change {
     :clear(runs) => for run in runs { farm.runs[run].weeds = WetDry { wet: 0.0, dry: 0.0 } }
-    :rewire(runs, ohms_per_km) => for run in runs {
+    :rewire(runs, ohms_per_km) => for at, run in runs {
+      invariant effects.is_rewiring(old farm, old rewired, runs[..at], ohms_per_km, farm)
+      invariant every i: Size {
+        rewired.has(i) == ((old rewired).has(i) or runs[..at].has(i))
+      }
+
       if rewired.add(run) or ohms_per_km < farm.runs[run].ohms_per_km {
         farm.runs[run].ohms_per_km = ohms_per_km
       }
@@ -54,8 +61,15 @@ pub fn are_alternatives(a: Change, b: Change) -> Bool {
 
 // Says that with these repairs made, no two energizers would be joined, and none shorted out.
 pub spec fn are_safe(farm: Farm, chosen: [Size]) -> Bool {
-  added = effects.new_runs(farm, chosen).map(run => run.ends)
-  wiring.keeps_apart(wiring.links_of(farm) + added, farm.energizers)
+  opaque
+
+  claim if effects.new_runs(farm, chosen).size == 0 { result == wiring.is_safe(farm) }
+
+  wiring.keeps_apart(links_after(farm, chosen), farm.energizers)
+}
+
+spec fn links_after(farm: Farm, chosen: [Size]) -> [Link] {
+  wiring.links_of(farm) + effects.new_runs(farm, chosen).map(run => run.ends)
 }
 
 // This is asked of every choice, so it doesn't build the repaired farm.
@@ -68,6 +82,7 @@ pub fn can_make(farm: Farm, chosen: [Size]) -> Bool {
     none
   })
 
+  prove added == effects.new_runs(farm, chosen).map(run => run.ends)
   wiring.can_add(farm, added)
 }
 
@@ -83,9 +98,19 @@ pub fn check_wiring(farm: Farm) {
   wiring.check(farm)
 
   // Taking wire away joins nothing, so this one look is enough for most farms.
-  if can_make(farm, everything(farm)) { return }
+  all = everything(farm)
+  if can_make(farm, all) {
+    prove every repair in 0..farm.repairs.size { are_safe(farm, [repair]) } by {
+      prove all[repair] == repair
+      fewer_are_safe(farm, [repair], all)
+    }
+
+    return
+  }
 
   for repair, offer in farm.repairs {
+    invariant every earlier in 0..repair { are_safe(farm, [earlier]) }
+
     if offer.change is :run(_) and not can_make(farm, [repair]) {
       wiring.check(apply(farm, [repair]))
     }
@@ -101,3 +126,41 @@ pub fn join_by_all(farm: Farm) -> wiring.Refusal? {
 }
 
 fn everything(farm: Farm) -> List<Size> { List.filled_by(farm.repairs.size, repair => repair) }
+
+proof fn safe_once_made(farm: Farm, chosen: [Size], after: Farm) {
+  require effects.are_all_made(farm, chosen, after)
+  claim wiring.is_safe(after) == are_safe(farm, chosen)
+
+  prove after.runs.map(run => run.ends)
+    == farm.runs.map(run => run.ends) + effects.new_runs(farm, chosen).map(run => run.ends)
+  prove after.switches.map(switch => switch.ends) == farm.switches.map(switch => switch.ends)
+
+  wiring.less_wire_is_safe(
+    wiring.links_of(after),
+    after.energizers,
+    links_after(farm, chosen),
+    farm.energizers,
+  )
+  wiring.less_wire_is_safe(
+    links_after(farm, chosen),
+    farm.energizers,
+    wiring.links_of(after),
+    after.energizers,
+  )
+}
+
+pub proof fn fewer_are_safe(farm: Farm, fewer: [Size], more: [Size]) {
+  require every repair in fewer { more.has(repair) }
+  claim if are_safe(farm, more) { are_safe(farm, fewer) }
+
+  prove every run in effects.new_runs(farm, fewer) {
+    any other in effects.new_runs(farm, more) { other.ends == run.ends }
+  }
+
+  wiring.less_wire_is_safe(
+    links_after(farm, fewer),
+    farm.energizers,
+    links_after(farm, more),
+    farm.energizers,
+  )
+}

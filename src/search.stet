@@ -51,6 +51,8 @@ fn Search.pare_down(edit self) {
   var from = best_fullest(@farm, @today, @budget)
   @consider(from)
   while not from.chosen.is_empty() {
+    invariant if repairs.stays_safe(@farm) { repairs.are_safe(@farm, from.chosen) }
+
     fewer = from.chosen.map(repair => without(@farm, from.chosen, repair))
     losses = trial.of_each(@farm, @today, fewer).map(next => loss(@farm, @budget, from, next))
     ranked = List.filled_by(losses.size, i => (losses[i], from.chosen[i])).sorted()
@@ -60,6 +62,8 @@ fn Search.pare_down(edit self) {
     spare = ranked[..ranked.size.ceil_div(50)]
     (bearable, _) = spare[spare.size - 1]
     for (_, repair) in spare {
+      invariant if repairs.stays_safe(@farm) { repairs.are_safe(@farm, from.chosen) }
+
       next = trial.of(@farm, @today, without(@farm, from.chosen, repair))
       if loss(@farm, @budget, from, next) > bearable { continue }
       from = next
@@ -70,6 +74,10 @@ fn Search.pare_down(edit self) {
 
 // Giving up a switch or a new run also saves whatever was to be spent on the wire that it fed.
 fn without(farm: Farm, chosen: [Size], repair: Size) -> List<Size> {
+  claim if repairs.are_safe(farm, chosen) { repairs.are_safe(farm, result) } by {
+    repairs.fewer_are_safe(farm, result, chosen)
+  }
+
   rest = chosen.filter(each => each != repair)
   if farm.repairs[repair].change is not :close(_) | :run(_) { return rest }
 
@@ -92,6 +100,8 @@ fn sites(farm: Farm, change: Change) -> List<Size> {
 
 // Every repair that the budget would cover by itself, with the dearest of any that clash.
 fn fullest(farm: Farm, budget: Dollars) -> List<Size> {
+  claim if repairs.stays_safe(farm) { repairs.are_safe(farm, result) }
+
   affordable = choices.by_price(farm, budget).within
   var chosen = List<Size>()
   for repair in affordable.sorted_by(each => -farm.repairs[each].cost.units) {

@@ -107,7 +107,14 @@ pub fn rank(farm: Farm, today: [Finding], budget: Dollars) -> List<Trial> {
   }
 
   affordable = choices.by_price(farm, budget).within
-  trials = of_each(farm, today, affordable.map(repair => [repair]))
+  singles: List<List<Size>> = affordable.map(repair => [repair])
+  prove every i, chosen in singles {
+    if repairs.stays_safe(farm) { repairs.are_safe(farm, chosen) }
+  } by {
+    repairs.fewer_are_safe(farm, chosen, [affordable[i]])
+  }
+
+  trials = of_each(farm, today, singles)
   prove every i in 0..farm.repairs.size {
     trials.count(alone => alone.chosen == [i]) == affordable.count(repair => repair == i)
   }
