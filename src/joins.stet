@@ -25,6 +25,7 @@ pub fn groups(post_count: Size, links: [Link]) -> List<Size> {
   // This is a union-find. Each post points to an earlier one in its group, or to itself.
   var parents: List<Size> = List.filled_by(post_count, post => post)
   for done, link in links {
+    // No chain of parents goes round in a circle.
     invariant parents.size == post_count and points_back(parents)
     invariant every colours: List<Size> {
       follows(colours, parents) == respects(colours, links[..done])
@@ -35,6 +36,8 @@ pub fn groups(post_count: Size, links: [Link]) -> List<Size> {
 
   flatten(edit parents)
   prove follows(parents, parents)
+
+  // So the groups are a colouring that cuts no link.
   prove respects(parents, links)
   parents
 }

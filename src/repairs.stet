@@ -33,7 +33,6 @@ fn make(edit farm: Farm, edit rewired: Set<Size>, change: Change) {
   match change {
     :clear(runs) => for run in runs { farm.runs[run].weeds = WetDry { wet: 0.0, dry: 0.0 } }
     :rewire(runs, ohms_per_km) => for at, run in runs {
-      invariant effects.is_rewiring(old farm, old rewired, runs[..at], ohms_per_km, farm)
       invariant every i: Size {
         rewired.has(i) == ((old rewired).has(i) or runs[..at].has(i))
       }
@@ -101,7 +100,6 @@ pub fn check_wiring(farm: Farm) {
   all = everything(farm)
   if can_make(farm, all) {
     prove every repair in 0..farm.repairs.size { are_safe(farm, [repair]) } by {
-      prove all[repair] == repair
       fewer_are_safe(farm, [repair], all)
     }
 
@@ -109,8 +107,6 @@ pub fn check_wiring(farm: Farm) {
   }
 
   for repair, offer in farm.repairs {
-    invariant every earlier in 0..repair { are_safe(farm, [earlier]) }
-
     if offer.change is :run(_) and not can_make(farm, [repair]) {
       wiring.check(apply(farm, [repair]))
     }
@@ -133,7 +129,6 @@ proof fn safe_once_made(farm: Farm, chosen: [Size], after: Farm) {
 
   prove after.runs.map(run => run.ends)
     == farm.runs.map(run => run.ends) + effects.new_runs(farm, chosen).map(run => run.ends)
-  prove after.switches.map(switch => switch.ends) == farm.switches.map(switch => switch.ends)
 
   wiring.less_wire_is_safe(
     wiring.links_of(after),

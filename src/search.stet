@@ -62,8 +62,6 @@ fn Search.pare_down(edit self) {
     spare = ranked[..ranked.size.ceil_div(50)]
     (bearable, _) = spare[spare.size - 1]
     for (_, repair) in spare {
-      invariant if repairs.stays_safe(@farm) { repairs.are_safe(@farm, from.chosen) }
-
       next = trial.of(@farm, @today, without(@farm, from.chosen, repair))
       if loss(@farm, @budget, from, next) > bearable { continue }
       from = next

@@ -99,6 +99,7 @@ pub proof fn less_wire_is_safe(
 
   claim if keeps_apart(more, others) { keeps_apart(less, energizers) }
 
+  // Any two posts that the fewer links join are joined by the others too.
   prove every a: Size {
     every b: Size {
       if are_joined(less, a, b) { are_joined(more, a, b) }
