@@ -44,3 +44,20 @@ grep -qx 'Passing: 9,801 of 9,801 paddocks.' out
 grep -q '^The best plan found within' out
 grep -q '^It restores 40 paddocks' out
 grep -q '^Total  *\$820.00' out
+
+# Each of 100 dead gullies can be fed from either energizer, and main's feed is the cheaper.
+{
+  header
+  echo 'energizer solar hut peg curve=open:9000,25:1800'
+  echo 'stake peg ohms=100/100'
+  awk 'BEGIN { for (i = 1; i <= 100; i++) {
+    wire = "metres=100 ohms-per-km=35"
+    print "run r" i, "a" i, "b" i, wire
+    print "paddock k" i, "r" i
+    print "repair solar" i, "cost=30 run hut b" i, wire
+    print "repair main" i, "cost=10 run p0 a" i, wire
+  } }'
+} | "$PROGRAM" - --budget 9000 --tries 10000 > out
+grep -q '^Warning: with every proposed run built, energizers main and solar are joined' out
+grep -q '^It restores 100 paddocks' out
+grep -q '^Total  *\$1,000.00' out
