@@ -46,18 +46,20 @@ Each line is one thing, in any order, and `#` starts a comment. Wires meet at po
 
 Quotes may overlap. A plan may have any rewirings, and pays for each in full. A run that several of them name gets the lowest ohms per km among them. A plan never has two replacements for one energizer.
 
+You may also quote for feeding one block from either of two energizers. Repairs that would together join two energizers, or short one out, are each ranked, but are never all in one plan. With a budget, a warning follows the ranking if building every proposed run would make such a join. The farm is refused only if it has a join today, or if one repair would make a join by itself.
+
 ## How it works
 The pulse's peak is treated as a steady circuit, so a wire's inductance and capacitance are left out. The deep soil is one conductor, and all of the ground's resistance is at the stakes, the weeds and the hooves. Weeds leak evenly along a run. Between the curve's points, volts fall in a straight line as amps rise. Beyond them, the energizer gives no more volts than at the lightest load, and no more amps than at the heaviest.
 
 To find a run's weakest spot, it first finds where a cow would load the energizer to each point of its curve, since her shock can change sharply there. It then scans each stretch between those spots, and closes in on every dip.
 
-Each choice of repairs is judged by solving the farm again. If the budget allows no more than `--tries` choices, it tries them all, and prints "The best plan". Otherwise it searches, both up from no repairs and down from all of them, prints "The best plan found", and warns that there may be a better one. By default that's about 60,000 choices on a farm of 100 runs, and takes up to ten seconds or so. A search always finishes a pass over the repairs, so with a thousand on offer it takes minutes.
+Each choice of repairs is judged by solving the farm again. A set that would make a join isn't a choice. If the budget allows no more than `--tries` choices, it tries them all, and prints "The best plan". Otherwise it searches, both up from no repairs and down from all of them, prints "The best plan found", and warns that there may be a better one. By default that's about 60,000 choices on a farm of 100 runs, and takes up to ten seconds or so. A search always finishes a pass over the repairs, so with a thousand on offer it takes minutes.
 
 ## What's proved, and what's tested
 These are proved for every farm, once its file has been read. They're about runs of the program that finish, so they don't rule out a crash.
 
 **Wiring**
-- A farm gets a report if and only if no runs or switches, open or closed, join two energizers or an energizer's own two terminals, either today or after any of the repairs on offer. Otherwise the command exits with 1, and writes no report.
+- A farm gets a report if and only if no runs or switches, open or closed, join two energizers or an energizer's own two terminals, either today or after any one repair made by itself. Otherwise the command exits with 1, and writes no report.
 - The list of dead sections has each run that's cut off from every energizer once, and no other run. Naming the switch that it's behind is only tested.
 
 **Paddocks**
@@ -65,17 +67,18 @@ These are proved for every farm, once its file has been read. They're about runs
 - A paddock never passes unless every one of its runs is connected to an energizer's live terminal.
 
 **Repairs**
-- A choice of repairs clears, rewires, closes, replaces or adds all that its repairs name, and changes nothing else.
+- A choice of repairs clears, rewires, closes, replaces or adds all that its repairs name, and changes nothing else. A rewired run gets the lowest ohms per km of the repairs that name it, whatever their order in the file.
 - The ranking has each repair that's within the budget once, with the figures from solving the farm with just that repair. They go by fewest paddocks lost, most restored, least shortfall and least cost. The list of those over the budget has all the others, and only those.
 - Every choice is tried exactly when the budget allows no more than `--tries` of them.
-- The plan is then within the budget, has no repair twice, and leaves every paddock that passes today passing. No other choice that's within the budget and loses no paddock restores more paddocks, or as many for less. Ties go to the fewest repairs, and then to the least shortfall. Which repairs are alternatives, and so can't be in one choice, is only tested.
+- The plan is then within the budget, has no repair twice, joins no two energizers, shorts none out, and leaves every paddock that passes today passing. No other set of repairs that's within the budget, makes no join, has no two alternatives and loses no paddock restores more paddocks, or as many for less. Ties go to the fewest repairs, and then to the least shortfall. That the only alternatives are two replacements for one energizer is only tested.
 
-A plan from a search is checked on every call: if it were over the budget, had a repair twice or lost a paddock, the program would crash and not print it.
+A plan from a search is checked on every call: if it were over the budget, had a repair twice, made a join or lost a paddock, the program would crash and not print it.
 
 The rest is only tested:
 - The volts. They're compared with circuits worked by hand, and with a slow model of the whole farm on generated fences.
 - Finding a run's weakest spot, which is compared with a walk along thousands of generated runs, on energizer curves of any steepness. It's a scan, so it isn't exact. The worst that a hunt for bad cases found was about 1 V too high, on a weedy run of over 4,000 ohms.
 - How good a search's plan is. It's compared with trying every choice on small farms, and with mending everything from the shed outwards on larger ones. On a tight budget, it sometimes falls a paddock or two short of that.
+- That the warning is printed just when all the proposed runs would make a join, and the route that it or a refusal names.
 - That nothing is bought if it would restore no paddock.
 - Reading the file and the command line.
 - Putting all of the above into words and tables. The proofs stop at the lists and figures that the report is made from.
