@@ -1,7 +1,7 @@
 # Notes
 
 ## Open questions
-None.
+- Should a reading of 0 A in dry ground change the wet weeds too? The ticket says so, and it does: they fall to a thousandth, with a row marked `ok`, so a paddock that fails when wet can pass. README.md advises a wet reading as well.
 
 ## Rules that must always hold
 1. A farm whose wiring joins two energizers today is always refused. An open switch joins them, and so does a shared earth.
@@ -12,11 +12,14 @@ None.
 6. No plan, searched for or not, would join two energizers or short one out.
 7. When the report calls a plan the best, no safe set of repairs within the budget that loses no paddock restores more paddocks, or as many for less.
 8. The order of the repairs in the file never changes the fence that a set of them gives.
+9. Apart from the readings' table and its warning, the report is exactly that for the same farm with the scaled figures typed in and no readings. Repairs never change a factor.
+10. No row is marked `ok` if a solved figure, as shown, misses the one read by more than a tenth of it and also by more than 100 V or 1 A.
+11. The order of the readings never changes a factor.
 
 ## Other rules
 - Names match whatever their case, and however a macron was typed. Each kind of thing has its own names.
 - A line, and any comment on it, ends at LF, CR LF, a bare CR or any other of Unicode's line breaks.
-- A measurement is from 0.000001 to 1e12, so that the arithmetic can't overflow. Weeds and footing may also be 0.
+- A measurement is from 0.000001 to 1e12, so that the arithmetic can't overflow. Weeds, footing and a reading's amps may also be 0. A scaled figure may fall outside that range, and is used as it is.
 - A curve that gives more volts into a heavier load is refused as a typo. One that gives fewer amps into a heavier load is accepted, however steeply it falls.
 - Joining an energizer's live terminal to its own earth counts as a join, wherever joining two energizers does.
 - Volts are shown and judged rounded down to a whole volt, after a microvolt's allowance for rounding error.
@@ -30,3 +33,6 @@ None.
 - The ranking has the repairs that lose fewest paddocks first, and then goes by most restored, least shortfall and least cost. A paddock's shortfall is in its worse ground.
 - Of plans that restore as many paddocks for the same cost, the one with fewest repairs wins, and then the one that leaves least shortfall. Nothing is bought if it would restore no paddock.
 - `--tries` does nothing without `--budget`.
+- A factor is fitted to the unrounded figures. Two factors are equally close if what was read is halfway between them, to within a millionth of the gap. If no factor makes a difference, it's 1.
+- A reading's "Scales" includes runs that have no weeds. An earth test of an energizer with no stake says "0 stakes".
+- A join is refused before any reading is held against the wiring, and then the first bad reading in the file is the one named. A reading on a loop is refused for the loop, whichever way it faces. A ring, and two wires between the same posts, are loops.
