@@ -46,6 +46,17 @@ pub type Change =
 // A repair or an upgrade that's on offer, and hasn't been made.
 pub data Repair { name: Text, cost: Dollars, change: Change }
 
+pub type Volts = Int where 1 <= it <= 1_000_000_000_000
+
+pub type Tenths = Decimal(1)
+pub type Amps = Tenths where 0 <= it <= 1_000_000_000_000
+
+// On a wire, the meter was at `posts.from`, and read the amps that flow toward `posts.to`.
+pub type Place = wire(posts: Link, amps: Amps) | earth(energizer: Size)
+
+// A reading or an earth test, and the line of the file that it's on.
+pub data MeterReading { line: Int, place: Place, ground: Ground, volts: Volts }
+
 pub data Farm {
   target_volts: Target,
   cow_ohms: F64,
@@ -56,4 +67,5 @@ pub data Farm {
   stakes: List<Stake> = [],
   paddocks: List<Paddock> = [],
   repairs: List<Repair> = [],
+  readings: List<MeterReading> = [],
 }

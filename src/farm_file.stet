@@ -2,14 +2,25 @@
 import unicode
 import ./curve { Curve, Point }
 import ./farm {
-  Change, Dollars, Energizer, Farm, Money, Paddock, Repair, Run, RunList, Stake, Switch, Target,
-  WetDry,
+  Amps, Change, Dollars, Energizer, Farm, Ground, MeterReading, Money, Paddock, Place, Repair, Run,
+  RunList, Stake, Switch, Target, Tenths, Volts, WetDry,
 }
 import ./joins { Link }
 import ./statement as statements { Mistake, Statement, Zero }
 
 // The kinds of line. They're read in this order, which lets a file have them in any.
-type Kind = target | cow | energizer | run | switch | stake | paddock | repair
+table Kind   | word: Str {
+  target     | "target"
+  cow        | "cow"
+  energizer  | "energizer"
+  run        | "run"
+  switch     | "switch"
+  stake      | "stake"
+  paddock    | "paddock"
+  repair     | "repair"
+  reading    | "reading"
+  earth_test | "earth-test"
+}
 
 // The names of one kind of thing, numbered in the order that they came.
 type Names { noun: Text, numbers: Map<Text, Size> = Map() }
@@ -60,6 +71,8 @@ pub fn parse(text: Str) -> Farm {
         :stake => reader.farm.stakes.push(reader.read_stake(edit line))
         :paddock => reader.add_paddock(edit line)
         :repair => reader.add_repair(edit line)
+        :reading => reader.add_reading(edit line)
+        :earth_test => reader.add_earth_test(edit line)
       }
 
       line.finish()
@@ -70,13 +83,14 @@ pub fn parse(text: Str) -> Farm {
     fail Mistake { line: none, message: "there's no energizer" }
   }
 
+  reader.farm.readings.sort_by(reading => reading.line)
   reader.farm
 }
 
 fn read_kind(edit line: Statement) -> Kind {
   word = line.word("a word such as 'run' to begin the line")
-  Kind.from_name(word)
-    else fail line.mistake("'{word}' isn't one of {Kind.all.map(kind => kind.name).join(", ")}")
+  Kind.all.first_where(kind => kind.word == word)
+    else fail line.mistake("'{word}' isn't one of {Kind.all.map(kind => kind.word).join(", ")}")
 }
 
 fn only(lines: [Statement], example: Str) -> Statement {
@@ -157,6 +171,35 @@ fn Reader.read_change(self, edit line: Statement, repair: Str) -> Change {
     }
     else => fail line.mistake("expected {actions}")
   }
+}
+
+fn Reader.add_reading(edit self, edit line: Statement) {
+  posts = Link { from: @posts.find(edit line), to: @posts.find(edit line) }
+  amps = read_amps(edit line)
+  @farm.readings.push(read_meter(edit line, :wire(posts, amps)))
+}
+
+fn Reader.add_earth_test(edit self, edit line: Statement) {
+  energizer = @energizers.find(edit line)
+  @farm.readings.push(read_meter(edit line, :earth(energizer)))
+}
+
+fn read_meter(edit line: Statement, place: Place) -> MeterReading {
+  word = line.word("wet or dry")
+  ground = Ground.from_name(word) else fail line.mistake("expected wet or dry")
+  MeterReading { line: line.line, place, ground, volts: read_volts(edit line) }
+}
+
+fn read_volts(edit line: Statement) -> Volts {
+  text = line.setting("volts")
+  if text.to_int() is some(number) and Volts.of(number) is some(volts) { return volts }
+  fail line.mistake("volts= should be a whole number from 1 to 1e12, not '{text}'")
+}
+
+fn read_amps(edit line: Statement) -> Amps {
+  text = line.setting("amps")
+  if Tenths.read(text) is some(number) and Amps.of(number) is some(amps) { return amps }
+  fail line.mistake("amps= should be from 0 to 1e12, with at most one decimal place, not '{text}'")
 }
 
 // A post exists once an energizer, a run or a switch names it.

@@ -41,6 +41,42 @@ test "reads every kind of line, in any order" {
   ]
 }
 
+test "reads readings and earth tests, and keeps them in the file's order" {
+  farm = parse("""
+    reading SHED gate wet volts=4300 amps=27
+    earth-test Main dry volts=900
+    reading gate shed dry amps=0.5 volts=1
+    {start}
+    """)
+
+  (outward, inward) = (Link { from: 0, to: 2 }, Link { from: 2, to: 0 })
+  expect farm.readings == [
+    MeterReading { line: 1, place: :wire(outward, 27), ground: :wet, volts: 4300 },
+    MeterReading { line: 2, place: :earth(0), ground: :dry, volts: 900 },
+    MeterReading { line: 3, place: :wire(inward, 0.5), ground: :dry, volts: 1 },
+  ]
+}
+
+test "a mistake in a reading says what's wrong" {
+  bad_volts = "volts= should be a whole number from 1 to 1e12, not"
+  bad_amps = "amps= should be from 0 to 1e12, with at most one decimal place, not"
+  (line, message) = each(
+    ("reading shed barn wet volts=1 amps=1", "no post is called 'barn'"),
+    ("reading shed gate damp volts=1 amps=1", "expected wet or dry"),
+    ("reading shed gate volts=1 amps=1", "expected wet or dry"),
+    ("reading shed gate wet volts=1", "amps= is missing"),
+    ("reading shed gate wet volts=0 amps=1", "{bad_volts} '0'"),
+    ("reading shed gate wet volts=4300.5 amps=1", "{bad_volts} '4300.5'"),
+    ("reading shed gate wet volts=1 amps=2.25", "{bad_amps} '2.25'"),
+    ("reading shed gate wet volts=1 amps=-1", "{bad_amps} '-1'"),
+    ("earth-test solar wet volts=900", "no energizer is called 'solar'"),
+    ("earth-test main wet", "volts= is missing"),
+    ("earth-test main wet volts=900 amps=1", "didn't expect amps="),
+  )
+
+  expect mistake_in("{start}\n{line}") == "line 5: {message}"
+}
+
 test "a macron is the same however it was typed" {
   farm = parse("{start}\nswitch s \u{14d}pua o\u{304}pua closed")
   expect farm.switches[0].ends.from == farm.switches[0].ends.to

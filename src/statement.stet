@@ -11,7 +11,7 @@ pub Mistake is Shown {
   }
 }
 
-pub type Statement { line: Int, words: Deque<Text>, settings: Map<Text, Text> }
+pub type Statement { pub readonly line: Int, words: Deque<Text>, settings: Map<Text, Text> }
 
 // Leaves out blank lines, and comments, which go from a # to the end of the line.
 pub fn split(text: Str) -> List<Statement> {
