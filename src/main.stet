@@ -9,6 +9,7 @@ import ./advice
 import ./farm { Dollars }
 import ./farm_file
 import ./plan
+import ./readings
 import ./repairs
 import ./report
 import ./survey
@@ -28,8 +29,11 @@ Options is cli.Cli {
 
 fn answer(text: Str, budget: Dollars? = none, tries: Tries? = none) -> Text {
   // Energizers that are joined, or that one repair would join, get no report, with or without a
-  // budget. Every other farm gets one.
-  claim succeeds == (farm_file.parse(text) returns farm and repairs.stays_safe(farm))
+  // budget. Nor does a reading that's at fault. Every other farm gets one.
+  claim succeeds
+    == (farm_file.parse(text) returns farm
+      and repairs.stays_safe(farm)
+      and readings.check(farm) succeeds)
 
   // It's the report on that farm as it is today, and then the advice for that budget.
   claim if succeeds {
@@ -44,6 +48,7 @@ fn answer(text: Str, budget: Dollars? = none, tries: Tries? = none) -> Text {
 
   farm = farm_file.parse(text)
   repairs.check_wiring(farm)
+  readings.check(farm)
   today = survey.of(farm)
   var output = report.of(farm, today)
   if budget is some(dollars) {

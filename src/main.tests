@@ -565,3 +565,67 @@ test "two feeds from one energizer get no warning" {
   expect not answer(dead_gully + two_feeds.replace("run trig", "run shed"), 1000)
     .contains("Warning")
 }
+
+const creek_farm = """
+  target 3000
+  cow ohms=500 footing=50/250
+  energizer main shed rod curve=open:9500,500:8200,100:5200,50:3300
+  stake rod ohms=25/80
+  run race shed crossing metres=1400 ohms-per-km=35 weeds=0.3/0.05
+  run creek crossing ford metres=1100 ohms-per-km=35 weeds=1/0.2
+  run old-line ford totara metres=900 ohms-per-km=140 weeds=0.5/0.1
+  paddock near race
+  paddock far creek old-line
+
+  """
+
+const branching_farm = """
+  target 3000
+  cow ohms=500 footing=50/250
+  energizer main shed rod curve=open:9500,500:8200,100:5200,50:3300
+  stake rod ohms=25/80
+  run lead-out shed yards metres=300 ohms-per-km=35 weeds=0.1/0.02
+  run race yards crossing metres=1400 ohms-per-km=35 weeds=0.3/0.05
+  run creek crossing ford metres=1100 ohms-per-km=35 weeds=1/0.2
+  stake ford ohms=2000/6000  # a cracked insulator on a steel post
+  switch cutout yards gate closed
+  run home-ring gate gate metres=900 ohms-per-km=35 weeds=0.2/0.05
+  switch flood-gate ford swamp-gate open
+  run swamp swamp-gate willows metres=600 ohms-per-km=35 weeds=4/2
+  paddock home home-ring
+  paddock flat race creek
+  paddock swamp swamp
+
+  """
+
+test "a reading on a loop, facing inward or on dead wire gets the farm refused" with scenarios {
+  with_tool(() => {
+    expect run_command(
+      "-",
+      input: creek_farm + """
+        run back-way totara crossing metres=1500 ohms-per-km=35
+        reading shed crossing wet volts=7000 amps=20
+        reading crossing ford wet volts=6000 amps=9
+        """,
+    ) == refused("line 12: the wire from crossing to ford is part of a loop")
+
+    expect run_command("-", input: creek_farm + "reading ford crossing wet volts=4200 amps=23")
+      == refused("line 10: it faces toward the energizer, since ford is fed from crossing")
+
+    on_dead_wire = "reading swamp-gate willows wet volts=200 amps=1"
+    expect run_command("-", input: branching_farm + on_dead_wire)
+      == refused("line 16: the wire from swamp-gate to willows is dead")
+  })
+}
+
+test "a join is refused as a join, though it puts a reading on a loop" with scenarios {
+  with_tool(() => {
+    input = creek_farm + """
+      reading crossing ford wet volts=4900 amps=27
+      energizer solar totara peg curve=500:4000
+      """
+
+    expect run_command("-", input: input)
+      == refused("energizers main and solar are joined through run race, run creek, run old-line")
+  })
+}

@@ -1,0 +1,35 @@
+// Works out what's fed through each wire today. A wire is a run or a closed switch.
+//
+// Posts and wires are both nodes of a graph that starts at the live terminals. One is fed through
+// another if every way to it passes through the other, which is to say that the other dominates it.
+import graph
+import ./farm { Farm }
+import ./joins { Link }
+import ./supply
+
+// The nodes are the posts, then the runs, then the closed switches, and last the start.
+pub type Feeds { wires: Map<(Size, Size), Size>, dominators: graph.Dominators }
+
+pub fn of(farm: Farm) -> Feeds {
+  links = farm.runs.map(run => run.ends) + supply.closed_switches(farm)
+  start = farm.posts.size + links.size
+  var edges: List<(Int, Int)> = farm.energizers.map(energizer => (start, Int(energizer.live)))
+  var wires = Map<(Size, Size), Size>()
+  for i, link in links {
+    wire = farm.posts.size + i
+    wires[either_way(link)] = wire
+    for post in [link.from, link.to] { edges.extend([(wire, Int(post)), (Int(post), wire)]) }
+  }
+
+  fence = graph.Graph.from_edges(start + 1, edges) else panic("wires join known posts")
+  Feeds { wires, dominators: fence.dominators(start) }
+}
+
+fn either_way(link: Link) -> (Size, Size) { (min(link.from, link.to), max(link.from, link.to)) }
+
+pub fn Feeds.has_wire(self, posts: Link) -> Bool { @wires.has(either_way(posts)) }
+
+// Says that the only way to the second post is by one wire from the first.
+pub fn Feeds.is_only_way(self, posts: Link) -> Bool {
+  @wires.get(either_way(posts)) is some(wire) and @dominators.immediate_dominator(posts.to) == wire
+}
