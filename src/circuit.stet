@@ -104,7 +104,7 @@ pub fn solve(farm: Farm, supplies: [Supply], ground: Ground) -> Circuit {
   Circuit { sources, runs }
 }
 
-fn wire_of(run: Run, ground: Ground) -> LeakyWire {
+pub fn wire_of(run: Run, ground: Ground) -> LeakyWire {
   km = run.metres / 1000.0
   LeakyWire(run.ohms_per_km * km, run.weeds.on(ground) / 1000.0 * km)
 }

@@ -19,6 +19,10 @@ pub fn LeakyWire.new(ohms: F64, leak_siemens: F64) -> LeakyWire {
   LeakyWire { ohms, leak_siemens, decay, whole: scaled_sinh(decay, 1.0) }
 }
 
+pub fn LeakyWire.with_leak_times(self, factor: F64) -> LeakyWire {
+  LeakyWire(@ohms, @leak_siemens * factor)
+}
+
 // Returns sinh(decay * part) / decay, scaled down by e to the power of decay * part.
 fn scaled_sinh(decay: F64, part: F64) -> F64 {
   if decay == 0.0 { part } else { -(-2.0 * decay * part).expm1() / (2.0 * decay) }

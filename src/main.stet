@@ -12,6 +12,7 @@ import ./plan
 import ./readings
 import ./repairs
 import ./report
+import ./scaling
 import ./survey
 
 // Reports what a cow would feel in each paddock of an electric fence.
@@ -33,22 +34,32 @@ fn answer(text: Str, budget: Dollars? = none, tries: Tries? = none) -> Text {
   claim succeeds
     == (farm_file.parse(text) returns farm
       and repairs.stays_safe(farm)
-      and readings.check(farm) succeeds)
+      and (farm.readings.is_empty() or readings.check(farm) succeeds))
 
-  // It's the report on that farm as it is today, and then the advice for that budget.
+  // It's the report on that farm as it is today, once it's scaled, and then the advice for that
+  // budget.
   claim if succeeds {
-    farm_file.parse(text) returns farm and survey.of(farm) returns today and match budget {
-      none => result == report.of(farm, today)
-      some(dollars) => result
-        == report.of(farm, today)
-          + "\n"
-          + advice.of(farm, today.findings, dollars, tries else plan.usual_tries(farm))
-    }
+    farm_file.parse(text) returns typed
+      and scaling.of(typed) returns scaled
+      and survey.of(scaled.farm) returns today
+      and match budget {
+        none => result == report.of(scaled.farm, today)
+        some(dollars) => result
+          == report.of(scaled.farm, today)
+            + "\n"
+            + advice.of(
+              scaled.farm,
+              today.findings,
+              dollars,
+              tries else plan.usual_tries(scaled.farm),
+            )
+      }
   }
 
-  farm = farm_file.parse(text)
-  repairs.check_wiring(farm)
-  readings.check(farm)
+  typed = farm_file.parse(text)
+  repairs.check_wiring(typed)
+  scaled = scaling.of(typed)
+  farm = scaled.farm
   today = survey.of(farm)
   var output = report.of(farm, today)
   if budget is some(dollars) {

@@ -629,3 +629,19 @@ test "a join is refused as a join, though it puts a reading on a loop" with scen
       == refused("energizers main and solar are joined through run race, run creek, run old-line")
   })
 }
+
+test "the report is on the scaled farm" {
+  expect answer(creek_farm + "reading crossing ford wet volts=4900 amps=27").ends_with("""
+    Energizer  Ground   Output  Current  Lost at the earth
+    main       wet     7,083 V   29.6 A              741 V
+    main       dry     8,737 V    9.6 A              769 V
+
+    Paddock  Result  Cow, wet  Cow, dry    Meter  Weakest point
+    near     pass     3,913 V   4,103 V  4,950 V  race at crossing, when wet
+    far      FAIL     2,585 V   3,365 V  3,850 V  old-line at totara, when wet
+    Passing: 1 of 2 paddocks.
+
+    No section is dead.
+
+    """)
+}

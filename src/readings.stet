@@ -1,5 +1,5 @@
-// Refuses a reading that can't say how much the fence beyond it leaks.
-import ./farm { Farm, Ground, MeterReading }
+// Checks the readings against today's wiring, and says what they ask of the fence.
+import ./farm { Farm, Amps, Ground, MeterReading, Volts }
 import ./feeds as feeding { Feeds }
 import ./joins { Link }
 import ./statement { Mistake }
@@ -17,8 +17,6 @@ fn subject_of(reading: MeterReading) -> (Subject, Ground) {
 
 // Fails with the first reading in the file that's at fault. The farm has to pass `wiring.check`.
 pub fn check(farm: Farm) {
-  if farm.readings.is_empty() { return }
-
   (supplies, feeds) = (supply.trace(farm), feeding.of(farm))
   var line_of = Map<(Subject, Ground), Int>()
   for reading in farm.readings {
@@ -48,3 +46,21 @@ fn flaw(farm: Farm, supplies: [Supply], feeds: Feeds, posts: Link) -> Text? {
     :live(_) => "{wire} is part of a loop"
   }
 }
+
+// What was read in one ground. It's filed by where it was read, which leaves nothing of the file's
+// order. `siemens_into` has, for each post, the amps per volt into the wire that leads to it.
+pub data Targets { siemens_into: List<F64?> }
+
+// The farm has to pass `check`.
+pub fn targets(farm: Farm, ground: Ground) -> Targets {
+  var targets = Targets { siemens_into: List.filled(farm.posts.size, none) }
+  for reading in farm.readings {
+    if reading.ground == ground and reading.place is :wire(posts, amps) {
+      targets.siemens_into[posts.to] = siemens(amps, reading.volts)
+    }
+  }
+
+  targets
+}
+
+fn siemens(amps: Amps, volts: Volts) -> F64 { F64(amps.units) / F64(10 * volts) }

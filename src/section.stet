@@ -1,0 +1,57 @@
+// A part of the fence that's fed at one node, and meets the rest only there and in the soil. So the
+// amps that it takes for each volt are its own, and it can be solved again and again by itself.
+import ./leaky_wire { LeakyWire }
+import ./network { Network }
+
+// `numbers` gives each of the farm's nodes its number here, where the one that's fed is 0.
+pub type Section {
+  numbers: Map<Size, Size>,
+  wires: List<(Size, Size, LeakyWire)> = [],
+  leaks: List<(Size, F64)> = [],
+}
+
+pub fn Section.new(fed_at: Size) -> Section { Section { numbers: Map.of_pairs([(fed_at, 0)]) } }
+
+fn Section.number(edit self, node: Size) -> Size { @numbers.get_or_insert(node, @numbers.size) }
+
+pub fn Section.add_wire(edit self, from: Size, to: Size, wire: LeakyWire) {
+  (a, b) = (@number(from), @number(to))
+  @wires.push((a, b, wire))
+}
+
+// A leak is a stake, or a section that's further out.
+pub fn Section.add_leak(edit self, node: Size, siemens: F64) {
+  at = @number(node)
+  @leaks.push((at, siemens))
+}
+
+// The amps that it takes for each volt, with the weeds on its wires multiplied by a factor.
+pub fn Section.siemens(self, weeds_by: F64) -> F64 {
+  var held: List<F64?> = List.filled(@numbers.size, none)
+  held[0] = 1.0
+  var network = Network.new(held), to_soil = List.filled(held.size, 0.0)
+  for (node, siemens) in @leaks { to_soil[node] += siemens }
+  for (from, to, typed) in @wires {
+    wire = typed.with_leak_times(weeds_by)
+    network.connect(from, to, wire.through_siemens())
+    for node in [from, to] { to_soil[node] += wire.end_siemens() }
+  }
+
+  for node, siemens in to_soil { network.ground(node, siemens) }
+  var amps = 0.0
+  for node, level in network.solve().levels { amps += to_soil[node] * level.volts }
+  amps
+}
+
+test "a stake is in series with the wire that leads to it" {
+  var section = Section(7)
+  section.add_wire(3, 7, LeakyWire(100.0, 0.0))
+  section.add_leak(3, 1.0 / 400.0)
+  expect section.siemens(9.0).is_near(1.0 / 500.0, 1e-15)
+}
+
+test "a weedy wire takes what a lossy line does" {
+  var section = Section(0)
+  section.add_wire(0, 1, LeakyWire(100.0, 0.0025))
+  expect section.siemens(4.0).is_near(0.01 * 1.0.tanh(), 1e-15)
+}
