@@ -20,6 +20,8 @@ type Source { curve: Curve, live_siemens: F64 = 0.0, earth_siemens: F64 = 0.0 }
 // and the soil. The rest are lost between the soil and the earth terminal.
 pub data Output { volts: F64, amps: F64, fence_volts: F64 }
 
+pub fn Output.lost_volts(self) -> F64 { @volts - @fence_volts }
+
 fn Source.output(self, extra_siemens: F64) -> Output {
   load = @load(extra_siemens)
   volts = @curve.volts_into(load)
@@ -125,6 +127,11 @@ fn held_volts(farm: Farm, supplies: [Supply], node_of: [Size]) -> List<F64?> {
 
 // An energizer's output while nothing touches its fence.
 pub fn Circuit.idle_output(self, energizer: Size) -> Output { @sources[energizer].output(0.0) }
+
+// What it would be if the energizer's earth took this many amps per volt.
+pub fn Circuit.idle_output_with_earth(self, energizer: Size, earth_siemens: F64) -> Output {
+  Source { ..@sources[energizer], earth_siemens }.output(0.0)
+}
 
 // What a meter reads from the wire to the soil. `along` is 0 at the run's start, and 1 at its end.
 pub fn Circuit.meter_volts(self, run: Size, along: F64) -> F64 {

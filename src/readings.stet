@@ -48,15 +48,22 @@ fn flaw(farm: Farm, supplies: [Supply], feeds: Feeds, posts: Link) -> Text? {
 }
 
 // What was read in one ground. It's filed by where it was read, which leaves nothing of the file's
-// order. `siemens_into` has, for each post, the amps per volt into the wire that leads to it.
-pub data Targets { siemens_into: List<F64?> }
+// order. `siemens_into` has, for each post, the amps per volt into the wire that leads to it, and
+// `lost_volts` has each energizer's earth test.
+pub data Targets { siemens_into: List<F64?>, lost_volts: List<Volts?> }
 
 // The farm has to pass `check`.
 pub fn targets(farm: Farm, ground: Ground) -> Targets {
-  var targets = Targets { siemens_into: List.filled(farm.posts.size, none) }
+  var targets = Targets {
+    siemens_into: List.filled(farm.posts.size, none),
+    lost_volts: List.filled(farm.energizers.size, none),
+  }
+
   for reading in farm.readings {
-    if reading.ground == ground and reading.place is :wire(posts, amps) {
-      targets.siemens_into[posts.to] = siemens(amps, reading.volts)
+    if reading.ground != ground { continue }
+    match reading.place {
+      :wire(posts, amps) => targets.siemens_into[posts.to] = siemens(amps, reading.volts)
+      :earth(energizer) => targets.lost_volts[energizer] = reading.volts
     }
   }
 

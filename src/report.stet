@@ -25,7 +25,7 @@ fn energizers(farm: Farm, surveyed: Survey) -> Text {
         ground.name,
         volts_text(whole_volts(output.volts)),
         "{output.amps.to_fixed(1)} A",
-        volts_text(whole_volts(output.volts - output.fence_volts)),
+        volts_text(whole_volts(output.lost_volts())),
       ])
     }
   }

@@ -1,18 +1,20 @@
-// Corrects a farm's typed weeds from the readings on its wires.
+// Corrects a farm's typed weeds from the readings on its wires, and then its stakes from the earth
+// tests.
 import ./circuit
 import ./factor as factors { Factor }
-import ./farm { Farm, Ground, Run, WetDry }
+import ./farm { Farm, Ground, Run, Stake, Volts, WetDry }
 import ./feeds as feeding { Feeds }
 import ./joins
 import ./readings { Targets }
 import ./section { Section }
 import ./supply
 
-// What a reading does to the `runs` that it scales. `siemens` is then the amps per volt at it.
-pub data WeedScale { factor: Factor, runs: List<Size>, siemens: F64 }
+// What a reading does to the runs that it scales, or an earth test to the stakes. Those are its
+// `parts`. `siemens` is then the amps per volt into its wire, or into the earth.
+pub data Scale { factor: Factor, parts: List<Size>, siemens: F64 }
 
-// The scales in one ground. `weeds` goes by each reading's second post.
-pub data Scales { weeds: Map<Size, WeedScale> = Map() }
+// The scales in one ground. `weeds` goes by each reading's second post, and `stakes` by energizer.
+pub data Scales { weeds: Map<Size, Scale> = Map(), stakes: Map<Size, Scale> = Map() }
 
 // `farm` has the scaled figures, and no readings.
 pub data Scaled { farm: Farm, wet: Scales = Scales {}, dry: Scales = Scales {} }
@@ -31,10 +33,19 @@ pub fn of(typed: Farm) -> Scaled {
 
 fn settle(take farm: Farm, in_wet: Targets, in_dry: Targets) -> Scaled {
   feeds = feeding.of(farm)
-  wet = Scales { weeds: settle_weeds(farm, feeds, in_wet.siemens_into, :wet) }
-  dry = Scales { weeds: settle_weeds(farm, feeds, in_dry.siemens_into, :dry) }
-  farm.runs = scale_runs(farm.runs, factors_by_run(wet.weeds), factors_by_run(dry.weeds))
-  Scaled { farm, wet, dry }
+  wet_weeds = settle_weeds(farm, feeds, in_wet.siemens_into, :wet)
+  dry_weeds = settle_weeds(farm, feeds, in_dry.siemens_into, :dry)
+  farm.runs = scale_runs(farm.runs, by_part(wet_weeds), by_part(dry_weeds))
+
+  wet_stakes = settle_stakes(farm, in_wet.lost_volts, :wet)
+  dry_stakes = settle_stakes(farm, in_dry.lost_volts, :dry)
+  farm.stakes = scale_stakes(farm.stakes, by_part(wet_stakes), by_part(dry_stakes))
+
+  Scaled {
+    farm,
+    wet: Scales { weeds: wet_weeds, stakes: wet_stakes },
+    dry: Scales { weeds: dry_weeds, stakes: dry_stakes },
+  }
 }
 
 fn settle_weeds(
@@ -42,7 +53,7 @@ fn settle_weeds(
   feeds: Feeds,
   siemens_into: [F64?],
   ground: Ground,
-) -> Map<Size, WeedScale> {
+) -> Map<Size, Scale> {
   // Each reading gets a section, which has what it covers and no reading further out does.
   node_of = joins.groups(farm.posts.size, supply.closed_switches(farm))
   nearest = feeds.nearest(siemens_into.map(read => read is not none))
@@ -69,12 +80,12 @@ fn settle_weeds(
   }
 
   // Once a section is settled, it's only a leak to the one that feeds it.
-  var scales = Map<Size, WeedScale>()
+  var scales = Map<Size, Scale>()
   for post in feeds.furthest_first() {
     read = siemens_into[post] else continue
-    factor = factors.closest(read, by => sections[post].siemens(by))
-    siemens = sections[post].siemens(factors.as_float(factor))
-    scales[post] = WeedScale { factor, runs: runs_of[post], siemens }
+    factor = factors.closest(read, by => sections[post].siemens(weeds_by: by))
+    siemens = sections[post].siemens(weeds_by: factors.as_float(factor))
+    scales[post] = Scale { factor, parts: runs_of[post], siemens }
 
     before = feeds.post_before(post)
     if nearest[before] is some(feeder) { sections[feeder].add_leak(node_of[before], siemens) }
@@ -83,13 +94,58 @@ fn settle_weeds(
   scales
 }
 
-fn factors_by_run(scales: Map<Size, WeedScale>) -> Map<Size, Factor> {
-  Map.of_pairs(scales.values().flat_map(scale => scale.runs.map(run => (run, scale.factor))))
+// The farm's weeds have to be settled already.
+fn settle_stakes(farm: Farm, lost_volts: [Volts?], ground: Ground) -> Map<Size, Scale> {
+  supplies = supply.trace(farm)
+  node_of = joins.groups(farm.posts.size, supply.closed_switches(farm))
+  var earths = farm.energizers.map(energizer => Section(node_of[energizer.earth]))
+  var stakes_of = List.filled(earths.size, List<Size>())
+  for run in farm.runs {
+    :earth(energizer) = supplies[run.ends.from] else continue
+    earths[energizer].add_wire(
+      node_of[run.ends.from],
+      node_of[run.ends.to],
+      circuit.wire_of(run, ground),
+    )
+  }
+
+  for i, stake in farm.stakes {
+    :earth(energizer) = supplies[stake.post] else continue
+    earths[energizer].add_leak(node_of[stake.post], 1.0 / stake.ohms.on(ground))
+    stakes_of[energizer].push(i)
+  }
+
+  solved = circuit.solve(farm, supplies, ground)
+  var scales = Map<Size, Scale>()
+  for energizer, earth in earths {
+    read = lost_volts[energizer] else continue
+    factor = factors.closest(F64(read), by => {
+      solved.idle_output_with_earth(energizer, earth.siemens(ohms_by: by)).lost_volts()
+    })
+
+    siemens = earth.siemens(ohms_by: factors.as_float(factor))
+    scales[energizer] = Scale { factor, parts: stakes_of[energizer], siemens }
+  }
+
+  scales
+}
+
+fn by_part(scales: Map<Size, Scale>) -> Map<Size, Factor> {
+  Map.of_pairs(scales.values().flat_map(scale => scale.parts.map(part => (part, scale.factor))))
 }
 
 fn scale_runs(take runs: List<Run>, wet: Map<Size, Factor>, dry: Map<Size, Factor>) -> List<Run> {
   for i, edit run in runs { run.weeds = times(run.weeds, wet.get(i), dry.get(i)) }
   runs
+}
+
+fn scale_stakes(
+  take stakes: List<Stake>,
+  wet: Map<Size, Factor>,
+  dry: Map<Size, Factor>,
+) -> List<Stake> {
+  for i, edit stake in stakes { stake.ohms = times(stake.ohms, wet.get(i), dry.get(i)) }
+  stakes
 }
 
 // What's scaled in only one ground gets the same factor in the other.

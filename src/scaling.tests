@@ -61,3 +61,57 @@ test "stakes on live posts and proposed runs keep their typed figures" {
   scaled = of(farm).farm
   expect scaled == Farm { ..farm, runs: scaled.runs, readings: [] }
 }
+
+// The energizer is 9,000 V behind 100 ohms, and the stake at the gate is all that leaks.
+const earthed = """
+  target 3000
+  cow ohms=500 footing=0/0
+  energizer main shed rod curve=open:9000,25:1800
+  run race shed gate metres=1000 ohms-per-km=100
+  stake gate ohms=400/400
+
+  """
+
+fn stakes_after(lines: [Str]) -> Text {
+  farm = of(farm_file.parse(earthed + lines.join("\n"))).farm
+  farm.stakes.map(stake => "{stake.ohms.wet}/{stake.ohms.dry}").join(" ")
+}
+
+test "an earth test scales the stakes in both grounds, unless the other has its own" {
+  (stake, wet) = ("stake rod ohms=100/200", "earth-test main wet volts=3000")
+  expect stakes_after([stake, wet]) == "400/400 300/600"
+  expect stakes_after([stake, wet, "earth-test main dry volts=1800"]) == "400/400 300/150"
+}
+
+test "an earth test scales each stake that's wired to that earth today, and no other" {
+  // Twice 100 ohms and 400 ohms of wire are in parallel with twice 300, which makes 300.
+  expect stakes_after([
+    "earth-test main wet volts=3000",
+    "run lead rod swamp metres=4000 ohms-per-km=100",
+    "stake swamp ohms=100/100",
+    "switch link rod pit closed",
+    "stake pit ohms=300/300",
+    "switch spare rod dam open",
+    "stake dam ohms=7/7",
+    "energizer solar hut peg curve=500:4000",
+    "stake peg ohms=9/9",
+  ]) == "400/400 200/200 600/600 7/7 9/9"
+}
+
+test "an earth test waits for the weeds, even those that are read in the other ground" {
+  // The weeds come to 400 ohms, so the fence is 300 with the stake at the gate and the race.
+  expect stakes_after([
+    "earth-test main wet volts=3000",
+    "stake rod ohms=100/200",
+    "run creek gate ford metres=1000 ohms-per-km=0.000001 weeds=1/0.4",
+    "reading gate ford dry volts=1000 amps=1",
+  ]) == "400/400 200/400"
+}
+
+test "an earth test that's halfway between two factors takes the nearer to 1" {
+  // This energizer gives its most, 20 A, so each thousandth loses 2 V more.
+  weak = earthed.replace("open:9000,25:1800", "1000:20000") + "stake rod ohms=100/100\n"
+  (volts, ohms) = each((1001, 50.1), (1999, 100.0), (2001, 100.0), (3003, 150.1), (4447, 222.3))
+  scaled = of(farm_file.parse(weak + "earth-test main wet volts={volts}"))
+  expect scaled.farm.stakes[1].ohms.wet == ohms
+}

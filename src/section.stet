@@ -25,12 +25,12 @@ pub fn Section.add_leak(edit self, node: Size, siemens: F64) {
   @leaks.push((at, siemens))
 }
 
-// The amps that it takes for each volt, with the weeds on its wires multiplied by a factor.
-pub fn Section.siemens(self, weeds_by: F64) -> F64 {
+// The amps that it takes for each volt, with its wires' weeds and its leaks' ohms multiplied.
+pub fn Section.siemens(self, weeds_by: F64 = 1.0, ohms_by: F64 = 1.0) -> F64 {
   var held: List<F64?> = List.filled(@numbers.size, none)
   held[0] = 1.0
   var network = Network.new(held), to_soil = List.filled(held.size, 0.0)
-  for (node, siemens) in @leaks { to_soil[node] += siemens }
+  for (node, siemens) in @leaks { to_soil[node] += siemens / ohms_by }
   for (from, to, typed) in @wires {
     wire = typed.with_leak_times(weeds_by)
     network.connect(from, to, wire.through_siemens())
@@ -47,11 +47,12 @@ test "a stake is in series with the wire that leads to it" {
   var section = Section(7)
   section.add_wire(3, 7, LeakyWire(100.0, 0.0))
   section.add_leak(3, 1.0 / 400.0)
-  expect section.siemens(9.0).is_near(1.0 / 500.0, 1e-15)
+  expect section.siemens(weeds_by: 9.0).is_near(1.0 / 500.0, 1e-15)
+  expect section.siemens(ohms_by: 2.0).is_near(1.0 / 900.0, 1e-15)
 }
 
 test "a weedy wire takes what a lossy line does" {
   var section = Section(0)
   section.add_wire(0, 1, LeakyWire(100.0, 0.0025))
-  expect section.siemens(4.0).is_near(0.01 * 1.0.tanh(), 1e-15)
+  expect section.siemens(weeds_by: 4.0).is_near(0.01 * 1.0.tanh(), 1e-15)
 }
