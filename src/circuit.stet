@@ -51,7 +51,13 @@ fn Cow.siemens(self, level: Level) -> F64 { @amps(level) * level.volts }
 // A run that an energizer's live terminal feeds. Its ends are for 1 V at that terminal.
 type LiveRun { source: Size, wire: LeakyWire, ends: Ends }
 
-pub type Circuit { sources: List<Source>, runs: List<LiveRun?> }
+// `levels` are the nodes', for 1 V at each terminal, and `node_of` gives each post's node.
+pub type Circuit {
+  sources: List<Source>,
+  runs: List<LiveRun?>,
+  levels: List<Level>,
+  node_of: List<Size>,
+}
 
 pub spec fn Circuit.is_live(self, run: Int) -> Bool { @runs.get(run) is some(some(_)) }
 
@@ -103,7 +109,7 @@ pub fn solve(farm: Farm, supplies: [Supply], ground: Ground) -> Circuit {
     )
   }
 
-  Circuit { sources, runs }
+  Circuit { sources, runs, levels: solution.levels, node_of }
 }
 
 pub fn wire_of(run: Run, ground: Ground) -> LeakyWire {
@@ -137,6 +143,11 @@ pub fn Circuit.idle_output_with_earth(self, energizer: Size, earth_siemens: F64)
 pub fn Circuit.meter_volts(self, run: Size, along: F64) -> F64 {
   live = @runs[run] else return 0.0
   @idle_output(live.source).fence_volts * live.wire.level_at(along, live.ends).volts
+}
+
+// What it reads at a post, which this energizer has to feed.
+pub fn Circuit.post_volts(self, energizer: Size, post: Size) -> F64 {
+  @idle_output(energizer).fence_volts * @levels[@node_of[post]].volts
 }
 
 // The volts across a cow's body while she touches the wire.

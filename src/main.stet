@@ -6,14 +6,15 @@ import cli
 import io
 import system
 import ./advice
-import ./farm { Dollars }
+import ./farm { Dollars, Farm }
 import ./farm_file
+import ./fit
 import ./plan
 import ./readings
 import ./repairs
 import ./report
 import ./scaling
-import ./survey
+import ./survey { Survey }
 
 // Reports what a cow would feel in each paddock of an electric fence.
 data Options {
@@ -36,32 +37,41 @@ fn answer(text: Str, budget: Dollars? = none, tries: Tries? = none) -> Text {
       and repairs.stays_safe(farm)
       and (farm.readings.is_empty() or readings.check(farm) succeeds))
 
-  // It's the report on that farm as it is today, once it's scaled, and then the advice for that
-  // budget.
+  // Apart from the readings' table, it's all about the scaled farm, which has no readings.
   claim if succeeds {
     farm_file.parse(text) returns typed
       and scaling.of(typed) returns scaled
       and survey.of(scaled.farm) returns today
-      and match budget {
-        none => result == report.of(scaled.farm, today)
-        some(dollars) => result
-          == report.of(scaled.farm, today)
-            + "\n"
-            + advice.of(
-              scaled.farm,
-              today.findings,
-              dollars,
-              tries else plan.usual_tries(scaled.farm),
-            )
-      }
+      and result
+        == report.target(scaled.farm)
+          + report.readings(scaled.farm, fit.rows(typed.readings, scaled, today))
+          + findings(scaled.farm, today, budget, tries)
   }
 
   typed = farm_file.parse(text)
   repairs.check_wiring(typed)
   scaled = scaling.of(typed)
-  farm = scaled.farm
-  today = survey.of(farm)
-  var output = report.of(farm, today)
+  today = survey.of(scaled.farm)
+  report.target(scaled.farm)
+    + report.readings(scaled.farm, fit.rows(typed.readings, scaled, today))
+    + findings(scaled.farm, today, budget, tries)
+}
+
+fn findings(farm: Farm, today: Survey, budget: Dollars?, tries: Tries?) -> Text {
+  claim if repairs.stays_safe(farm) { succeeds }
+
+  // It's the report on that farm as it is today, and then the advice for that budget.
+  claim if succeeds {
+    match budget {
+      none => result == report.fence(farm, today)
+      some(dollars) => result
+        == report.fence(farm, today)
+          + "\n"
+          + advice.of(farm, today.findings, dollars, tries else plan.usual_tries(farm))
+    }
+  }
+
+  var output = report.fence(farm, today)
   if budget is some(dollars) {
     output += "\n" + advice.of(farm, today.findings, dollars, tries else plan.usual_tries(farm))
   }

@@ -1,19 +1,68 @@
 // Words a survey for the adviser.
 import unicode
-import ./farm { Farm, Ground }
+import ./farm { Farm, Ground, Place }
+import ./fit
 import ./supply { Supply }
 import ./survey { Finding, Reading, Survey, whole_volts }
 
-pub fn of(farm: Farm, surveyed: Survey) -> Text {
-  [
-    "Target: {volts_text(farm.target_volts)} across a cow, in both wet and dry ground.\n",
-    energizers(farm, surveyed),
-    paddocks(farm, surveyed),
-    dead_sections(farm),
-  ].join("\n")
+pub fn target(farm: Farm) -> Text {
+  "Target: {volts_text(farm.target_volts)} across a cow, in both wet and dry ground.\n\n"
+}
+
+// All that follows the target and any readings.
+pub fn fence(farm: Farm, surveyed: Survey) -> Text {
+  [energizers(farm, surveyed), paddocks(farm, surveyed), dead_sections(farm)].join("\n")
 }
 
 pub fn volts_text(volts: Int) -> Text { "{volts.with_commas()} V" }
+
+pub fn readings(farm: Farm, fits: [fit.Row]) -> Text {
+  if fits.is_empty() { return "" }
+
+  var rows: List<List<Text>> = [
+    ["Reading", "Ground", "Volts", "Solved", "Amps", "Solved", "Factor", "Fit", "Scales"],
+  ]
+  for row in fits {
+    rows.push([
+      subject(farm, row.reading.place),
+      row.reading.ground.name,
+      volts_text(Int(row.volts.read)),
+      volts_text(Int(row.volts.solved)),
+      amps_text(row.amps?.read),
+      amps_text(row.amps?.solved),
+      row.scale.factor.text().with_commas(),
+      if row.is_off { "OFF" } else { "ok" },
+      scaled_parts(farm, row),
+    ])
+  }
+
+  var text = unicode.format_table(rows, [:left, :left, :right, :right, :right, :right, :right])
+  if fits.any(row => row.is_off) {
+    text += "Warning: readings marked OFF don't match this farm, so don't rely on what follows.\n"
+  }
+
+  text + "\n"
+}
+
+fn subject(farm: Farm, place: Place) -> Text {
+  match place {
+    :wire(posts, _) => "{farm.posts[posts.from]} to {farm.posts[posts.to]}"
+    :earth(energizer) => "{farm.energizers[energizer].name} earth"
+  }
+}
+
+fn amps_text(tenths: i128?) -> Text {
+  if tenths is some(amount) { "{amount / 10}.{amount % 10} A" } else { "-" }
+}
+
+fn scaled_parts(farm: Farm, row: fit.Row) -> Text {
+  parts = row.scale.parts
+  match row.reading.place {
+    :earth(_) => parts.size.with_noun("stake", "stakes")
+    :wire(_, _) if parts.is_empty() => "-"
+    :wire(_, _) => parts.map(run => farm.runs[run].name).join(", ")
+  }
+}
 
 fn energizers(farm: Farm, surveyed: Survey) -> Text {
   var rows: List<List<Text>> = [["Energizer", "Ground", "Output", "Current", "Lost at the earth"]]

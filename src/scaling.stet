@@ -9,15 +9,26 @@ import ./readings { Targets }
 import ./section { Section }
 import ./supply
 
-// What a reading does to the runs that it scales, or an earth test to the stakes. Those are its
-// `parts`. `siemens` is then the amps per volt into its wire, or into the earth.
-pub data Scale { factor: Factor, parts: List<Size>, siemens: F64 }
+// `parts` are the runs that a reading scales, or the stakes that an earth test does.
+pub data Scale { factor: Factor, parts: List<Size> }
 
-// The scales in one ground. `weeds` goes by each reading's second post, and `stakes` by energizer.
-pub data Scales { weeds: Map<Size, Scale> = Map(), stakes: Map<Size, Scale> = Map() }
+// What was settled in one ground. A reading goes by its second post, and an earth test by its
+// energizer. `siemens_into` is the amps per volt at each reading, once it's scaled.
+pub data Scales {
+  weeds: Map<Size, Scale> = Map(),
+  siemens_into: Map<Size, F64> = Map(),
+  stakes: Map<Size, Scale> = Map(),
+}
 
 // `farm` has the scaled figures, and no readings.
 pub data Scaled { farm: Farm, wet: Scales = Scales {}, dry: Scales = Scales {} }
+
+pub fn Scaled.scales(self, ground: Ground) -> read Scales {
+  match ground {
+    :wet => @wet
+    :dry => @dry
+  }
+}
 
 // Fails if a reading is at fault. The farm has to pass `wiring.check`.
 pub fn of(typed: Farm) -> Scaled {
@@ -33,27 +44,17 @@ pub fn of(typed: Farm) -> Scaled {
 
 fn settle(take farm: Farm, in_wet: Targets, in_dry: Targets) -> Scaled {
   feeds = feeding.of(farm)
-  wet_weeds = settle_weeds(farm, feeds, in_wet.siemens_into, :wet)
-  dry_weeds = settle_weeds(farm, feeds, in_dry.siemens_into, :dry)
-  farm.runs = scale_runs(farm.runs, by_part(wet_weeds), by_part(dry_weeds))
+  var wet = settle_weeds(farm, feeds, in_wet.siemens_into, :wet)
+  var dry = settle_weeds(farm, feeds, in_dry.siemens_into, :dry)
+  farm.runs = scale_runs(farm.runs, by_part(wet.weeds), by_part(dry.weeds))
 
-  wet_stakes = settle_stakes(farm, in_wet.lost_volts, :wet)
-  dry_stakes = settle_stakes(farm, in_dry.lost_volts, :dry)
-  farm.stakes = scale_stakes(farm.stakes, by_part(wet_stakes), by_part(dry_stakes))
-
-  Scaled {
-    farm,
-    wet: Scales { weeds: wet_weeds, stakes: wet_stakes },
-    dry: Scales { weeds: dry_weeds, stakes: dry_stakes },
-  }
+  wet.stakes = settle_stakes(farm, in_wet.lost_volts, :wet)
+  dry.stakes = settle_stakes(farm, in_dry.lost_volts, :dry)
+  farm.stakes = scale_stakes(farm.stakes, by_part(wet.stakes), by_part(dry.stakes))
+  Scaled { farm, wet, dry }
 }
 
-fn settle_weeds(
-  farm: Farm,
-  feeds: Feeds,
-  siemens_into: [F64?],
-  ground: Ground,
-) -> Map<Size, Scale> {
+fn settle_weeds(farm: Farm, feeds: Feeds, siemens_into: [F64?], ground: Ground) -> Scales {
   // Each reading gets a section, which has what it covers and no reading further out does.
   node_of = joins.groups(farm.posts.size, supply.closed_switches(farm))
   nearest = feeds.nearest(siemens_into.map(read => read is not none))
@@ -80,12 +81,13 @@ fn settle_weeds(
   }
 
   // Once a section is settled, it's only a leak to the one that feeds it.
-  var scales = Map<Size, Scale>()
+  var scales = Scales {}
   for post in feeds.furthest_first() {
     read = siemens_into[post] else continue
     factor = factors.closest(read, by => sections[post].siemens(weeds_by: by))
     siemens = sections[post].siemens(weeds_by: factors.as_float(factor))
-    scales[post] = Scale { factor, parts: runs_of[post], siemens }
+    scales.weeds[post] = Scale { factor, parts: runs_of[post] }
+    scales.siemens_into[post] = siemens
 
     before = feeds.post_before(post)
     if nearest[before] is some(feeder) { sections[feeder].add_leak(node_of[before], siemens) }
@@ -123,8 +125,7 @@ fn settle_stakes(farm: Farm, lost_volts: [Volts?], ground: Ground) -> Map<Size, 
       solved.idle_output_with_earth(energizer, earth.siemens(ohms_by: by)).lost_volts()
     })
 
-    siemens = earth.siemens(ohms_by: factors.as_float(factor))
-    scales[energizer] = Scale { factor, parts: stakes_of[energizer], siemens }
+    scales[energizer] = Scale { factor, parts: stakes_of[energizer] }
   }
 
   scales
