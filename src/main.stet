@@ -29,7 +29,7 @@ Options is cli.Cli {
   file as "FILE", budget as "--budget DOLLARS", tries as "--tries N"
 }
 
-fn answer(text: Str, budget: Dollars? = none, tries: Tries? = none) -> Text {
+pub fn answer(text: Str, budget: Dollars? = none, tries: Tries? = none) -> Text {
   // Energizers that are joined, or that one repair would join, get no report, with or without a
   // budget. Nor does a reading that's at fault. Every other farm gets one.
   claim succeeds

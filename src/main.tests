@@ -853,3 +853,25 @@ test "a reading may scale no run, and an earth test no stake" {
       Warning:
       """)
 }
+
+test "the extremes of every reading give a report" (numbers: [Extreme; 12], are_most: [Bool; 5]) {
+  n = numbers.map(number => number.text)
+  volts = are_most[..3].map(is_most => if is_most { 1_000_000_000_000 } else { 1 })
+  amps = are_most[3..].map(is_most => if is_most { "1e12" } else { "0" })
+  report = answer("""
+    target 3000
+    cow ohms=500 footing=0/0
+    energizer main shed earth curve={n[0]}:{n[1]}
+    stake earth ohms={n[2]}/{n[3]}
+    run a shed gate metres={n[4]} ohms-per-km={n[5]} weeds={n[6]}/{n[7]}
+    run b gate ford metres={n[8]} ohms-per-km={n[9]} weeds={n[10]}/0
+    run c ford trig metres={n[11]} ohms-per-km={n[5]}
+    paddock all a b c
+    reading shed gate wet volts={volts[0]} amps={amps[0]}
+    reading gate ford wet volts={volts[1]} amps={amps[1]}
+    earth-test main dry volts={volts[2]}
+    """)
+
+  // The only dashes are the earth test's amps.
+  expect not report.contains("NaN") and not report.contains("inf") and report.count("-") == 2
+}
