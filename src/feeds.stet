@@ -51,6 +51,8 @@ pub fn Feeds.furthest_first(self) -> List<Size> { @inward().filter(node => node 
 
 fn Feeds.inward(self) -> List<Size> {
   tree = @dominators.tree
+
+  // allow(slow-guard): it only loops over the one start.
   tree.postorder([tree.node_count - 1]).map(node => node)
 }
 

@@ -12,13 +12,36 @@ pub data Row { reading: MeterReading, scale: Scale, volts: Figures, amps: Figure
 
 // `surveyed` is the scaled farm's survey.
 pub fn rows(readings: [MeterReading], scaled: Scaled, surveyed: Survey) -> List<Row> {
+  claim result.size == readings.size
+  claim every i, reading in readings { is_row_for(reading, result[i]) }
+
+  // A row is OFF just when it misses by more than the limits, so none that does is marked ok.
+  claim every row in result { row.is_off == misses(row) }
+
   if readings.is_empty() { return [] }
 
   supplies = supply.trace(scaled.farm)
   readings.map(reading => row_for(reading, scaled, surveyed, supplies))
 }
 
+spec fn is_row_for(reading: MeterReading, row: Row) -> Bool {
+  row.reading == reading and row.volts.read == reading.volts and match reading.place {
+    :wire(_, amps) => row.amps is some(figures) and figures.read == amps.units
+    :earth(_) => row.amps is none
+  }
+}
+
+spec fn misses(row: Row) -> Bool {
+  volts = (row.volts.solved - row.volts.read).abs()
+  if 10 * volts > row.volts.read and volts > 100 { return true }
+  amps = row.amps else return false
+  amps_tenths = (amps.solved - amps.read).abs()
+  10 * amps_tenths > amps.read and amps_tenths > 10
+}
+
 fn row_for(reading: MeterReading, scaled: Scaled, surveyed: Survey, supplies: [Supply]) -> Row {
+  claim is_row_for(reading, result) and result.is_off == misses(result)
+
   (circuit, scales) = (surveyed.circuit(reading.ground), scaled.scales(reading.ground))
   match reading.place {
     :wire(posts, amps) => {

@@ -48,9 +48,16 @@ pub fn answer(text: Str, budget: Dollars? = none, tries: Tries? = none) -> Text 
           + findings(scaled.farm, today, budget, tries)
   }
 
+  // A farm without readings gets no table, and is reported as it was typed.
+  claim if succeeds and farm_file.parse(text) returns farm and farm.readings.is_empty() {
+    survey.of(farm) returns today
+      and result == report.target(farm) + findings(farm, today, budget, tries)
+  }
+
   typed = farm_file.parse(text)
   repairs.check_wiring(typed)
   scaled = scaling.of(typed)
+  proof repairs.same_wiring_stays_safe(typed, scaled.farm)
   today = survey.of(scaled.farm)
   report.target(scaled.farm)
     + report.readings(scaled.farm, fit.rows(typed.readings, scaled, today))

@@ -15,11 +15,22 @@ fn subject_of(reading: MeterReading) -> (Subject, Ground) {
   }
 }
 
+pub spec fn has_no_repeat(readings: [MeterReading]) -> Bool {
+  every i, reading in readings {
+    every earlier in 0..i { subject_of(readings[earlier]) != subject_of(reading) }
+  }
+}
+
 // Fails with the first reading in the file that's at fault. The farm has to pass `wiring.check`.
 pub fn check(farm: Farm) {
+  claim if succeeds { has_no_repeat(farm.readings) }
+
   (supplies, feeds) = (supply.trace(farm), feeding.of(farm))
   var line_of = Map<(Subject, Ground), Int>()
-  for reading in farm.readings {
+  for at, reading in farm.readings {
+    invariant has_no_repeat(farm.readings[..at])
+    invariant every earlier in farm.readings[..at] { line_of.has(subject_of(earlier)) }
+
     if reading.place is :wire(posts, _) and flaw(farm, supplies, feeds, posts) is some(message) {
       fail Mistake { line: reading.line, message }
     }
@@ -54,12 +65,18 @@ pub data Targets { siemens_into: List<F64?>, lost_volts: List<Volts?> }
 
 // The farm has to pass `check`.
 pub fn targets(farm: Farm, ground: Ground) -> Targets {
+  claim if has_no_repeat(farm.readings) { are_filed(farm, farm.readings, ground, result) }
+
   var targets = Targets {
     siemens_into: List.filled(farm.posts.size, none),
     lost_volts: List.filled(farm.energizers.size, none),
   }
 
-  for reading in farm.readings {
+  for at, reading in farm.readings {
+    invariant if has_no_repeat(farm.readings) {
+      are_filed(farm, farm.readings[..at], ground, targets)
+    }
+
     if reading.ground != ground { continue }
     match reading.place {
       :wire(posts, amps) => targets.siemens_into[posts.to] = siemens(amps, reading.volts)
@@ -71,3 +88,47 @@ pub fn targets(farm: Farm, ground: Ground) -> Targets {
 }
 
 fn siemens(amps: Amps, volts: Volts) -> F64 { F64(amps.units) / F64(10 * volts) }
+
+// Says that each reading in this ground is in its place, and that nothing else is.
+spec fn are_filed(farm: Farm, readings: [MeterReading], ground: Ground, targets: Targets) -> Bool {
+  targets.siemens_into.size == farm.posts.size
+    and targets.lost_volts.size == farm.energizers.size
+    and (every reading in readings {
+      if reading.ground == ground { is_filed(reading, targets) }
+    })
+    and (every post, read in targets.siemens_into {
+      read is none
+        or any reading in readings { subject_of(reading) == (Subject.wire_into(post), ground) }
+    })
+    and every energizer, read in targets.lost_volts {
+      read is none
+        or any reading in readings { subject_of(reading) == (Subject.earth(energizer), ground) }
+    }
+}
+
+spec fn is_filed(reading: MeterReading, targets: Targets) -> Bool {
+  match reading.place {
+    :wire(posts, amps) => posts.to < targets.siemens_into.size
+      and identical(targets.siemens_into[posts.to], some(siemens(amps, reading.volts)))
+    :earth(energizer) =>
+      energizer < targets.lost_volts.size and targets.lost_volts[energizer] == reading.volts
+  }
+}
+
+// Says that each of these readings is among the others, on whatever line.
+pub spec fn are_among(these: [MeterReading], others: [MeterReading]) -> Bool {
+  every reading in these {
+    any other in others { other == MeterReading { ..reading, line: other.line } }
+  }
+}
+
+pub proof fn order_changes_no_target(a: Farm, b: Farm, ground: Ground) {
+  require a.posts.size == b.posts.size, a.energizers.size == b.energizers.size
+  require are_among(a.readings, b.readings), are_among(b.readings, a.readings)
+  claim if has_no_repeat(a.readings)
+      and has_no_repeat(b.readings)
+      and targets(a, ground) returns from_a
+      and targets(b, ground) returns from_b {
+    identical(from_a, from_b)
+  }
+}

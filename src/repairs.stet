@@ -90,6 +90,19 @@ pub spec fn stays_safe(farm: Farm) -> Bool {
   wiring.is_safe(farm) and every repair in 0..farm.repairs.size { are_safe(farm, [repair]) }
 }
 
+// Weeds and stakes have no say in it.
+pub proof fn same_wiring_stays_safe(farm: Farm, other: Farm) {
+  require identical(other, Farm {
+    ..farm,
+    runs: other.runs,
+    stakes: other.stakes,
+    readings: other.readings,
+  })
+
+  require other.runs.map(run => run.ends) == farm.runs.map(run => run.ends)
+  claim stays_safe(other) == stays_safe(farm)
+}
+
 // Checks today's wiring, and then that with each repair by itself.
 pub fn check_wiring(farm: Farm) {
   claim succeeds == stays_safe(farm)

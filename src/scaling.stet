@@ -32,6 +32,12 @@ pub fn Scaled.scales(self, ground: Ground) -> read Scales {
 
 // Fails if a reading is at fault. The farm has to pass `wiring.check`.
 pub fn of(typed: Farm) -> Scaled {
+  claim succeeds == (typed.readings.is_empty() or readings.check(typed) succeeds)
+  claim if typed.readings.is_empty() { succeeds and identical(result.farm, typed) }
+  claim if succeeds {
+    result.farm.readings.is_empty() and differs_only_in_figures(typed, result.farm)
+  }
+
   if typed.readings.is_empty() { return Scaled { farm: typed } }
 
   readings.check(typed)
@@ -42,7 +48,35 @@ pub fn of(typed: Farm) -> Scaled {
   )
 }
 
+// Says that the fence and the repairs on offer are the same, but for weeds and stakes' ohms.
+pub spec fn differs_only_in_figures(typed: Farm, scaled: Farm) -> Bool {
+  identical(scaled, Farm {
+    ..typed,
+    runs: scaled.runs,
+    stakes: scaled.stakes,
+    readings: scaled.readings,
+  })
+    and scaled.runs.size == typed.runs.size
+    and scaled.stakes.size == typed.stakes.size
+    and (every i, run in typed.runs {
+      identical(scaled.runs[i], Run { ..run, weeds: scaled.runs[i].weeds })
+    })
+    and every i, stake in typed.stakes { scaled.stakes[i].post == stake.post }
+}
+
+// However a file lists the same readings, they give the same factors, and the same scaled farm.
+pub proof fn order_changes_no_factor(a: Farm, b: Farm) {
+  require identical(b, Farm { ..a, readings: b.readings })
+  require readings.are_among(a.readings, b.readings), readings.are_among(b.readings, a.readings)
+  claim if of(a) returns from_a and of(b) returns from_b { identical(from_a, from_b) }
+
+  readings.order_changes_no_target(a, b, :wet)
+  readings.order_changes_no_target(a, b, :dry)
+}
+
 fn settle(take farm: Farm, in_wet: Targets, in_dry: Targets) -> Scaled {
+  claim differs_only_in_figures(old farm, result.farm) and result.farm.readings == old farm.readings
+
   feeds = feeding.of(farm)
   var wet = settle_weeds(farm, feeds, in_wet.siemens_into, :wet)
   var dry = settle_weeds(farm, feeds, in_dry.siemens_into, :dry)
