@@ -35,6 +35,8 @@ pub fn groups(post_count: Size, links: [Link]) -> List<Size> {
   }
 
   flatten(edit parents)
+
+  // Each post is now in the same group as its parent.
   prove follows(parents, parents)
 
   // So the groups are a colouring that cuts no link.

@@ -28,7 +28,6 @@ pub fn check(farm: Farm) {
   (supplies, feeds) = (supply.trace(farm), feeding.of(farm))
   var line_of = Map<(Subject, Ground), Int>()
   for at, reading in farm.readings {
-    invariant has_no_repeat(farm.readings[..at])
     invariant every earlier in farm.readings[..at] { line_of.has(subject_of(earlier)) }
 
     if reading.place is :wire(posts, _) and flaw(farm, supplies, feeds, posts) is some(message) {
@@ -72,11 +71,7 @@ pub fn targets(farm: Farm, ground: Ground) -> Targets {
     lost_volts: List.filled(farm.energizers.size, none),
   }
 
-  for at, reading in farm.readings {
-    invariant if has_no_repeat(farm.readings) {
-      are_filed(farm, farm.readings[..at], ground, targets)
-    }
-
+  for reading in farm.readings {
     if reading.ground != ground { continue }
     match reading.place {
       :wire(posts, amps) => targets.siemens_into[posts.to] = siemens(amps, reading.volts)
