@@ -43,15 +43,42 @@ Each line is one thing, in any order, and `#` starts a comment. Wires meet at po
 | `repair earthing cost=150 stake rod ohms=15/50` | Another stake. |
 | `repair lead-out cost=1100 run shed ford metres=1500 ohms-per-km=11` | A new run. |
 | `repair bigger cost=1900 replace main curve=open:9800,100:7000` | Another energizer in its place. |
+| `reading shed ford wet volts=4300 amps=27` | What a fault finder reads at the first post, `wet` or `dry`, with no cow there: whole volts to the soil, and the amps, to a tenth, into the run or closed switch that leads to the second post. |
+| `earth-test main wet volts=900` | The whole volts that an energizer loses at its earth. |
 
 Quotes may overlap. A plan may have any rewirings, and pays for each in full. A run that several of them name gets the lowest ohms per km among them. A plan never has two replacements for one energizer.
 
-You may also quote for feeding one block from either of two energizers. Repairs that would together join two energizers, or short one out, are each ranked, but are never all in one plan. With a budget, a warning follows the ranking if building every proposed run would make such a join. The farm is refused only if it has a join today, or if one repair would make a join by itself.
+You may also quote for feeding one block from either of two energizers. Repairs that would together join two energizers, or short one out, are each ranked, but are never all in one plan. With a budget, a warning follows the ranking if building every proposed run would make such a join. A farm is refused for a join only if it has one today, or if one repair would make one by itself.
+
+## A visit with readings
+Nobody can measure weeds in mS/km, so type a guess, and let a fault finder correct it. [examples/visit.readings](examples/visit.readings) has three lines to add to the farm:
+
+    reading shed yards wet volts=6200 amps=33.5
+    reading crossing ford wet volts=4300 amps=27
+    earth-test main wet volts=900
+
+With `cat examples/dairy.farm examples/visit.readings | tmp/main -`, this table follows the target:
+
+    Reading           Ground    Volts   Solved    Amps  Solved  Factor  Fit  Scales
+    shed to yards     wet     6,200 V  5,965 V  33.5 A  32.2 A   1.234  ok   lead-out, home-ring, race, pines, terrace
+    crossing to ford  wet     4,300 V  4,174 V  27.0 A  26.2 A   0.889  ok   creek, old-line
+    main earth        wet       900 V    900 V       -       -   1.241  ok   2 stakes
+
+A reading covers its wire, and all that's fed through it today. It multiplies the weeds on those runs by one factor, so that the amps per volt there come closest to what was read. Readings further out in the same ground are settled first, and keep their own runs. An earth test then does the same to the ohms of every stake that's wired to that energizer's earth. A factor is in thousandths, from 0.001 to 1,000. What's scaled in only one ground gets the same factor in the other.
+
+Dead runs, stakes on live posts, and proposed runs and stakes keep their typed figures. The rest of the report, repairs and all, is for the scaled farm, and "Solved" is what that farm gives. A row is `OFF`, and a warning follows the table, if a solved figure misses the one read by more than a tenth, and also by more than 100 V or 1 A. Look for something that the file doesn't have, such as a rusty joint.
+
+The limits:
+- No reading can be on a loop, since the fence beyond it is fed another way too. A loop that's wholly beyond a reading is fine. The farm is also refused if a reading has no wire, is on a dead or an earth wire, faces toward the energizer, or repeats another in the same ground.
+- Typed weeds still decide how a reading's leak is shared among its runs, and a run that's typed with none stays clear. To find out which run leaks, take a reading further out.
+- They also decide how wet compares with dry, unless you read in both. A dry reading of 0 A all but clears the wet weeds too, so take a wet one before you trust a pass.
 
 ## How it works
 The pulse's peak is treated as a steady circuit, so a wire's inductance and capacitance are left out. The deep soil is one conductor, and all of the ground's resistance is at the stakes, the weeds and the hooves. Weeds leak evenly along a run. Between the curve's points, volts fall in a straight line as amps rise. Beyond them, the energizer gives no more volts than at the lightest load, and no more amps than at the heaviest.
 
 To find a run's weakest spot, it first finds where a cow would load the energizer to each point of its curve, since her shock can change sharply there. It then scans each stretch between those spots, and closes in on every dip.
+
+To find a factor, it solves the part of the fence that the reading scales about twenty times, halving the range each time.
 
 Each choice of repairs is judged by solving the farm again. A set that would make a join isn't a choice. If the budget allows no more than `--tries` choices, it tries them all, and prints "The best plan". Otherwise it searches, both up from no repairs and down from all of them, prints "The best plan found", and warns that there may be a better one. By default that's about 60,000 choices on a farm of 100 runs, and takes up to ten seconds or so. A search always finishes a pass over the repairs, so with a thousand on offer it takes minutes.
 
@@ -59,8 +86,13 @@ Each choice of repairs is judged by solving the farm again. A set that would mak
 These are proved for every farm, once its file has been read. They're about runs of the program that finish, so they don't rule out a crash.
 
 **Wiring**
-- A farm gets a report if and only if no runs or switches, open or closed, join two energizers or an energizer's own two terminals, either today or after any one repair made by itself. Otherwise the command exits with 1, and writes no report.
+- A farm whose readings are accepted, or that has none, gets a report if and only if no runs or switches, open or closed, join two energizers or an energizer's own two terminals, either today or after any one repair made by itself. Otherwise the command exits with 1, and writes no report.
 - The list of dead sections has each run that's cut off from every energizer once, and no other run. Naming the switch that it's behind is only tested.
+
+**Readings**
+- Apart from the readings' table and its warning, the whole report is made from one scaled farm, which has no readings. It differs from the typed farm only in the weeds of today's runs and the ohms of today's stakes. A farm without readings isn't changed, and gets no table. What's said below is about the scaled farm.
+- Each reading and earth test gets a row, with what was read. It's marked `OFF` exactly when a solved figure misses by more than the limits above. The solved figures are only tested.
+- The order of the readings changes no factor, and nothing in the scaled farm.
 
 **Paddocks**
 - A paddock's wet reading is the lowest of its runs' readings in the farm solved for wet ground, with its own wet footing, and likewise for dry. It passes exactly when both meet the target. The volts in that solution, and finding a run's weakest spot, are only tested.
@@ -77,6 +109,7 @@ A plan from a search is checked on every call: if it were over the budget, had a
 The rest is only tested:
 - The volts. They're compared with circuits worked by hand, and with a slow model of the whole farm on generated fences.
 - Finding a run's weakest spot, which is compared with a walk along thousands of generated runs, on energizer curves of any steepness. It's a scan, so it isn't exact. The worst that a hunt for bad cases found was about 1 V too high, on a weedy run of over 4,000 ohms.
+- Which readings are refused, what each one scales, that its factor is the closest, and that the report is the one you'd get by typing the scaled figures in. They're compared on generated visits with a model that cuts each wire to see what it feeds, and types each scaled farm out afresh.
 - How good a search's plan is. It's compared with trying every choice on small farms, and with mending everything from the shed outwards on larger ones. On a tight budget, it sometimes falls a paddock or two short of that.
 - That the warning is printed just when all the proposed runs would make a join, and the route that it or a refusal names.
 - That nothing is bought if it would restore no paddock.

@@ -61,3 +61,32 @@ grep -q '^Total  *\$820.00' out
 grep -q '^Warning: with every proposed run built, energizers main and solar are joined' out
 grep -q '^It restores 100 paddocks' out
 grep -q '^Total  *\$1,000.00' out
+
+# Each of 100,000 runs in a line is read, and leaks three times what was typed. There's next to no
+# resistance, so the fence is 333 ohms, and loses 3,000 V at an earth of just over twice 100.
+{
+  header
+  echo 'earth-test main wet volts=3000'
+  awk 'BEGIN { for (i = 1; i <= 100000; i++) {
+    print "run r" i, "p" i - 1, "p" i, "metres=1 ohms-per-km=0.000001 weeds=0.01/0.005"
+    print "reading p" i - 1, "p" i, "wet volts=100000000 amps=" 3 * (100001 - i)
+  } }'
+} | "$PROGRAM" - > out
+test "$(grep -c '  3\.000  OFF  r[0-9]*$' out)" = 99970
+
+# The wire's 0.0001 ohms hide 0.0001 * 0.003 * 0.003 / 3 siemens, which 30 runs have to make up.
+test "$(grep -c '  3\.001  OFF  r[0-9]*$' out)" = 30
+grep -q '^main earth .*  2\.167  ok   1 stake$' out
+
+# One reading covers a grid of 2,500 posts, whose 490 km would take 0.49 A per kilovolt as typed.
+{
+  header
+  echo 'switch cutout p0 g0 closed'
+  echo 'reading p0 g0 wet volts=7500 amps=7.4'
+  awk 'BEGIN { for (i = 0; i < 2500; i++) {
+    wire = "metres=100 ohms-per-km=0.000001 weeds=0.001/0"
+    if (i % 50 < 49) print "run east" i, "g" i, "g" i + 1, wire
+    if (i < 2450) print "run south" i, "g" i, "g" i + 50, wire
+  } }'
+} | "$PROGRAM" - > out
+grep -q '^p0 to g0  *wet  *7,500 V  *7,516 V  *7\.4 A  *7\.4 A  *2\.014  ok   east0, south0, ' out

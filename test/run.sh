@@ -7,6 +7,10 @@ example=$(dirname "$0")/../examples/dairy.farm
 grep -qx 'Passing: 3 of 7 paddocks.' out
 test "$(grep -c 'behind open switch flood-gate' out)" = 2
 
+# The visit that README.md shows.
+cat "$example" "$(dirname "$example")/visit.readings" | "$PROGRAM" - > out
+grep -q '^crossing to ford .*  0\.889  ok   creek, old-line$' out
+
 code=0
 { cat "$example"; echo 'switch tie trig totara open'; } | "$PROGRAM" - > out 2> err || code=$?
 test "$code" = 1
