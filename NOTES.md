@@ -1,7 +1,7 @@
 # Notes
 
 ## Open questions
-- Should a reading of 0 A in dry ground change the wet weeds too? The ticket says so, and it does: they fall to a thousandth, with a row marked `ok`, so a paddock that fails when wet can pass. README.md advises a wet reading as well.
+- Should the warning after the ranking count quoted energizers too? It speaks of "every proposed run", and a new energizer isn't there until it's bought, so it doesn't. A new energizer and a new run to the same block are never in one plan, but nothing warns a farmer who buys the other one later.
 
 ## Rules that must always hold
 1. A farm whose wiring joins two energizers today is always refused. An open switch joins them, and so does a shared earth.
@@ -15,6 +15,7 @@
 9. Apart from the readings' table and its warning, the report is exactly that for the same farm with the scaled figures typed in and no readings. Repairs never change a factor.
 10. No row is marked `ok` if a solved figure, as shown, misses the one read by more than a tenth of it and also by more than 100 V or 1 A.
 11. The order of the readings never changes a factor.
+12. Once it's bought, a new energizer gives every paddock exactly what the same energizer and stake would give if they were typed into the farm. Until then, it isn't there.
 
 ## Other rules
 - Names match whatever their case, and however a macron was typed. Each kind of thing has its own names.
@@ -25,14 +26,16 @@
 - Volts are shown and judged rounded down to a whole volt, after a microvolt's allowance for rounding error.
 - A paddock with a dead run, or with an earth wire among its runs, reads 0 V and fails.
 - An energizer with no earth stake gives no shock. A stake on a live post is a leak to the soil.
-- A repair can only name posts, runs and switches that are there today.
+- A repair can only name posts, runs, switches and energizers that are there today. A farm needs an energizer today, and a quote for one doesn't count.
 - A farm is also refused if any one repair would make a join by itself, whatever it costs, and with or without a budget. The message traces the join that the first such repair makes.
+- So a quote for a new energizer gets the farm refused if its post is wired to either terminal of one of today's, even through an open switch. The message calls it by its repair's name, as in "solar (proposed)".
 - Repairs that only make a join together are each ranked as usual. A set that makes a join isn't a choice, so it doesn't count toward `--tries`.
-- With a budget, a warning follows the ranking and any "Over the budget" line if all the proposed runs together would make a join, counting those over the budget. Without a budget there's no warning.
+- With a budget, a warning follows the ranking and any "Over the budget" line if all the proposed runs together would make a join, counting those over the budget, and no new energizer. Without a budget there's no warning.
 - Any rewirings may be bought together, and each is paid for in full. A run gets the lowest ohms per km of those that name it, even if that's worse than its old wire. Two replacements for one energizer are never in one plan.
 - The ranking has the repairs that lose fewest paddocks first, and then goes by most restored, least shortfall and least cost. A paddock's shortfall is in its worse ground.
 - Of plans that restore as many paddocks for the same cost, the one with fewest repairs wins, and then the one that leaves least shortfall. Nothing is bought if it would restore no paddock.
 - `--tries` does nothing without `--budget`.
 - A factor is fitted to the unrounded figures. Two factors are equally close if what was read is halfway between them, to within a millionth of the gap. If no factor makes a difference, it's 1.
+- A dry reading of 0 A carries its factor over to the wet weeds, as any other does, unless they have a reading of their own.
 - A reading's "Scales" includes runs that have no weeds. An earth test of an energizer with no stake says "0 stakes".
 - A join is refused before any reading is held against the wiring, and then the first bad reading in the file is the one named. A reading on a loop is refused for the loop, whichever way it faces. A ring, and two wires between the same posts, are loops.
