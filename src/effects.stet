@@ -1,6 +1,6 @@
 // What repairs have to do to a farm. The claims in repairs.stet are in these terms.
 import ./curve { Curve }
-import ./farm { Change, Energizer, Farm, Run, Switch, WetDry }
+import ./farm { Change, Energizer, Farm, Run, Stake, Switch, WetDry }
 
 // Says that the change was made to all that it names, and that nothing else changed.
 pub spec fn is_made(before: Farm, rewired: Set<Size>, change: Change, after: Farm) -> Bool {
@@ -23,6 +23,13 @@ pub spec fn is_made(before: Farm, rewired: Set<Size>, change: Change, after: Far
       and identical(after.stakes[..], before.stakes + [stake])
     :run(run) => identical(after, Farm { ..before, runs: after.runs })
       and identical(after.runs[..], before.runs + [run])
+    :energizer(energizer, ohms) => identical(after, Farm {
+      ..before,
+      energizers: after.energizers,
+      stakes: after.stakes,
+    })
+      and identical(after.energizers[..], before.energizers + [energizer])
+      and identical(after.stakes[..], before.stakes + [Stake { post: energizer.earth, ohms }])
   }
 }
 

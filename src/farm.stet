@@ -35,6 +35,8 @@ pub type Target = Int where 1 <= it <= 1_000_000_000_000
 pub type Money = Decimal(2)
 pub type Dollars = Money where it >= 0, "can't be negative"
 
+// A new energizer's earth has a post of its own in `Farm.posts`. No line of the file can name that
+// post, so it's bare until the energizer and its stake are bought.
 pub type Change =
   | clear(runs: RunList)
   | rewire(runs: RunList, ohms_per_km: F64)
@@ -42,6 +44,7 @@ pub type Change =
   | replace(energizer: Size, curve: Curve)
   | stake(Stake)
   | run(Run)
+  | energizer(Energizer, stake_ohms: WetDry)
 
 // A repair or an upgrade that's on offer, and hasn't been made.
 pub data Repair { name: Text, cost: Dollars, change: Change }

@@ -147,7 +147,8 @@ fn Reader.add_paddock(edit self, edit line: Statement) {
 fn Reader.add_repair(edit self, edit line: Statement) {
   name = @repairs.declare(edit line)
   cost = read_cost(edit line)
-  @farm.repairs.push(Repair { name, cost, change: @read_change(edit line, name) })
+  change = @read_change(edit line, name)
+  @farm.repairs.push(Repair { name, cost, change })
 }
 
 fn read_cost(edit line: Statement) -> Dollars {
@@ -157,8 +158,8 @@ fn read_cost(edit line: Statement) -> Dollars {
 }
 
 // A repair can only name what's there today, so that each can be made without the others.
-fn Reader.read_change(self, edit line: Statement, repair: Str) -> Change {
-  actions = "clear, rewire, close, replace, stake or run"
+fn Reader.read_change(edit self, edit line: Statement, repair: Str) -> Change {
+  actions = "clear, rewire, close, replace, stake, run or energizer"
   match line.word(actions) {
     "clear" => :clear(@read_runs(edit line))
     "rewire" => :rewire(@read_runs(edit line), read_number(edit line, "ohms-per-km"))
@@ -168,6 +169,14 @@ fn Reader.read_change(self, edit line: Statement, repair: Str) -> Change {
     "run" => {
       ends = Link { from: @posts.find(edit line), to: @posts.find(edit line) }
       :run(read_run(edit line, "{repair} (proposed)", ends))
+    }
+    "energizer" => {
+      (live, earth) = (@posts.find(edit line), @farm.posts.size)
+      @farm.posts.push("{repair} earth")
+      :energizer(
+        Energizer { name: "{repair} (proposed)", live, earth, curve: read_curve(edit line) },
+        read_wet_dry(edit line, "stake", :refused),
+      )
     }
     else => fail line.mistake("expected {actions}")
   }

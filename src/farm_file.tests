@@ -96,7 +96,7 @@ test "a mistake says what's wrong, and on which line" {
     ("stake earth ohms=0/120", "ohms= should be a number from 0.000001 to 1e12, not '0'"),
     ("repair r clear race", "cost= is missing"),
     ("repair r cost=-1 clear race", "cost= should be in dollars, such as 120 or 89.50, not '-1'"),
-    ("repair r cost=1 mow race", "expected clear, rewire, close, replace, stake or run"),
+    ("repair r cost=1 mow race", "expected clear, rewire, close, replace, stake, run or energizer"),
     ("repair r cost=1 run shed barn metres=1 ohms-per-km=1", "no post is called 'barn'"),
     ("paddock far", "expected at least one run"),
     ("paddock far creek", "no run is called 'creek'"),
@@ -131,4 +131,27 @@ test "only weeds and footing can be 0" {
   expect mistake_in("{start}\n{line}")
     .ends_with("should be a number from 0.000001 to 1e12, not '0'")
   expect mistake_in("{start}\npaddock far race footing=0/0") == "no mistake"
+}
+
+test "a mistake in a quote for an energizer says what's wrong" {
+  bad_ohms = "stake= should be a number from 0.000001 to 1e12, not"
+  (rest, message) = each(
+    ("curve=500:6000 stake=30/90", "expected the name of the post"),
+    ("barn curve=500:6000 stake=30/90", "no post is called 'barn'"),
+    ("gate earth curve=500:6000 stake=30/90", "didn't expect 'earth'"),
+    ("gate stake=30/90", "curve= is missing"),
+    ("gate curve=open:6000 stake=30/90", "a curve needs at least one point with a load"),
+    ("gate curve=500:6000", "stake= is missing"),
+    ("gate curve=500:6000 stake=30", "write stake=WET/DRY, with two numbers"),
+    ("gate curve=500:6000 stake=0/90", "{bad_ohms} '0'"),
+    ("gate curve=500:6000 stake=30/2e12", "{bad_ohms} '2e12'"),
+  )
+
+  expect mistake_in("{start}\nrepair solar cost=850 energizer {rest}") == "line 5: {message}"
+}
+
+test "no line can name a quoted energizer" {
+  quote = "repair solar cost=850 energizer gate curve=500:6000 stake=30/90"
+  line = each("repair big cost=1 replace solar curve=500:9000", "earth-test solar wet volts=90")
+  expect mistake_in("{start}\n{quote}\n{line}") == "line 6: no energizer is called 'solar'"
 }

@@ -90,6 +90,11 @@ test "a farm of 100 runs gets about 60,000 tries" {
   expect 55_000 < usual_tries(farm_file.parse(lines)) < 65_000
 }
 
+test "a quote for an energizer costs the farm no tries" {
+  quote = "\nrepair solar cost=850 energizer ford curve=500:6000 stake=30/90"
+  expect usual_tries(farm_file.parse(text + quote)) == usual_tries(farm_file.parse(text))
+}
+
 test "two paddocks can both be rewired, though their quotes share a boundary" {
   quotes = """
     target 3000

@@ -1,5 +1,5 @@
 // What repairs do to a farm. A choice of repairs is a list of their positions in `Farm.repairs`.
-import ./farm { Change, Farm, Money, WetDry }
+import ./farm { Change, Farm, Money, Stake, WetDry }
 import ./effects
 import ./joins { Link }
 import ./wiring
@@ -45,6 +45,10 @@ fn make(edit farm: Farm, edit rewired: Set<Size>, change: Change) {
     :replace(energizer, curve) => farm.energizers[energizer].curve = curve
     :stake(stake) => farm.stakes.push(stake)
     :run(run) => farm.runs.push(run)
+    :energizer(energizer, ohms) => {
+      farm.energizers.push(energizer)
+      farm.stakes.push(Stake { post: energizer.earth, ohms })
+    }
   }
 }
 

@@ -93,6 +93,7 @@ fn sites(farm: Farm, change: Change) -> List<Size> {
     :replace(energizer, _) => [farm.energizers[energizer].live]
     :stake(stake) => [stake.post]
     :run(run) => [run.ends.from]
+    :energizer(energizer, _) => [energizer.live]
   }
 }
 
