@@ -79,6 +79,14 @@ pub spec fn new_runs(farm: Farm, chosen: [Size]) -> [Run] {
   chosen.filter_map(repair => if change_of(farm, repair) is some(:run(run)) { run } else { none })
 }
 
+pub spec fn new_energizers(farm: Farm, chosen: [Size]) -> [Energizer] {
+  chosen.filter_map(repair => new_energizer(farm, repair))
+}
+
+pub spec fn new_energizer(farm: Farm, repair: Size) -> Energizer? {
+  if change_of(farm, repair) is some(:energizer(energizer, _)) { energizer } else { none }
+}
+
 // No farm file can clear or rewire a run that's only proposed, so that case is left open.
 spec fn has_runs(farm: Farm, chosen: [Size], after: Farm) -> Bool {
   runs = farm.runs + new_runs(farm, chosen)

@@ -1085,3 +1085,43 @@ test "a bad quote for an energizer is refused, and so is replacing one" with sce
     expect run_command("- --budget 2000", input: outlying_gully + quotes) == refused(message)
   })
 }
+
+test "a quote for an energizer on another's wiring gets the farm refused" with scenarios {
+  with_tool(() => {
+    (post, route) = each(
+      ("shed", "at one post"),
+      ("rod", "at one post"),
+      ("yards", "through run race"),
+      ("ford", "through run race, switch cutout"),
+    )
+
+    input = outlying_gully + "switch cutout yards ford open\n" + solar_quote.replace("ford", post)
+    expect run_command(each("-", "- --budget 0", "- --budget 1000"), input: input)
+      == refused("energizers main and solar (proposed) are joined {route}")
+  })
+}
+
+test "a new energizer and another feed for its block aren't a choice together" {
+  other = each(
+    "run yards willows metres=900 ohms-per-km=35",
+    "energizer ford curve=500:8000 stake=30/90",
+    "energizer willows curve=500:8000 stake=30/90",
+  )
+
+  // The three choices are either of them, or neither.
+  report = answer(outlying_gully + solar_quote + "repair other cost=900 {other}", 2000, 3)
+  expect report.contains("""
+       1  solar   $850.00         1      0          0 V
+       2  other   $900.00         1      0          0 V
+
+    The best plan within $2,000.00:
+      solar  $850.00
+    Total    $850.00
+    """)
+}
+
+test "the warning about proposed runs leaves quoted energizers out" {
+  expect answer(dead_gully + solar_quote + two_feeds, 1000).contains(
+    "built, energizers main and solar are joined through run race, run from-yards (proposed), run gully, run from-trig (proposed), run boundary.\n"
+  )
+}

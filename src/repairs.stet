@@ -1,5 +1,5 @@
 // What repairs do to a farm. A choice of repairs is a list of their positions in `Farm.repairs`.
-import ./farm { Change, Farm, Money, Stake, WetDry }
+import ./farm { Change, Energizer, Farm, Money, Stake, WetDry }
 import ./effects
 import ./joins { Link }
 import ./wiring
@@ -62,13 +62,24 @@ pub fn are_alternatives(a: Change, b: Change) -> Bool {
   a is :replace(first, _) and b is :replace(second, _) and first == second
 }
 
+// A feed can bring power to a block that has no way to get it. Only a feed can make a join, since
+// an open switch counts as one already.
+pub fn is_feed(change: Change) -> Bool { change is :run(_) | :energizer(_, _) }
+
 // Says that with these repairs made, no two energizers would be joined, and none shorted out.
 pub spec fn are_safe(farm: Farm, chosen: [Size]) -> Bool {
   opaque
 
-  claim if effects.new_runs(farm, chosen).size == 0 { result == wiring.is_safe(farm) }
+  claim if effects.new_runs(farm, chosen).size == 0
+      and effects.new_energizers(farm, chosen).size == 0 {
+    result == wiring.is_safe(farm)
+  }
 
-  wiring.keeps_apart(links_after(farm, chosen), farm.energizers)
+  wiring.keeps_apart(links_after(farm, chosen), energizers_after(farm, chosen))
+}
+
+spec fn energizers_after(farm: Farm, chosen: [Size]) -> [Energizer] {
+  farm.energizers + effects.new_energizers(farm, chosen)
 }
 
 spec fn links_after(farm: Farm, chosen: [Size]) -> [Link] {
@@ -79,14 +90,18 @@ spec fn links_after(farm: Farm, chosen: [Size]) -> [Link] {
 pub fn can_make(farm: Farm, chosen: [Size]) -> Bool {
   claim result == are_safe(farm, chosen)
 
-  added: List<Link> = chosen.filter_map(repair => if farm.repairs[repair].change is :run(run) {
+  links: List<Link> = chosen.filter_map(repair => if farm.repairs[repair].change is :run(run) {
     run.ends
   } else {
     none
   })
 
-  prove added == effects.new_runs(farm, chosen).map(run => run.ends)
-  wiring.can_add(farm, added)
+  energizers: List<Energizer> = chosen.filter_map(repair => {
+    if farm.repairs[repair].change is :energizer(energizer, _) { energizer } else { none }
+  })
+
+  prove links == effects.new_runs(farm, chosen).map(run => run.ends)
+  wiring.can_add(farm, links, energizers)
 }
 
 // Says that the wiring is safe today, and would be after any one repair, whatever it costs.
@@ -113,7 +128,7 @@ pub fn check_wiring(farm: Farm) {
 
   wiring.check(farm)
 
-  // Taking wire away joins nothing, so this one look is enough for most farms.
+  // Leaving repairs out joins nothing, so this one look is enough for most farms.
   all = everything(farm)
   if can_make(farm, all) {
     prove every repair in 0..farm.repairs.size { are_safe(farm, [repair]) } by {
@@ -124,17 +139,19 @@ pub fn check_wiring(farm: Farm) {
   }
 
   for repair, offer in farm.repairs {
-    if offer.change is :run(_) and not can_make(farm, [repair]) {
+    if is_feed(offer.change) and not can_make(farm, [repair]) {
       wiring.check(apply(farm, [repair]))
     }
   }
 }
 
-// The join that all the proposed runs would make together, whatever they cost.
+// The join that all the proposed runs would make together, whatever they cost, between today's
+// energizers.
 pub fn join_by_all(farm: Farm) -> wiring.Refusal? {
-  claim (result is none) == are_safe(farm, everything(farm))
+  claim (result is none) == wiring.keeps_apart(links_after(farm, everything(farm)), farm.energizers)
 
-  wiring.check(apply(farm, everything(farm))) catch refusal { return refusal }
+  runs = everything(farm).filter(repair => farm.repairs[repair].change is :run(_))
+  wiring.check(apply(farm, runs)) catch refusal { return refusal }
   none
 }
 

@@ -48,35 +48,35 @@ pub spec fn is_safe(farm: Farm) -> Bool { keeps_apart(links_of(farm), farm.energ
 pub fn check(farm: Farm) {
   claim succeeds == is_safe(farm)
 
-  join = find_join(farm, all_links(farm)) else return
+  join = find_join(farm.posts.size, all_links(farm), farm.energizers) else return
   (first, second) = (farm.energizers[join.first].name, farm.energizers[join.second].name)
   through = route(farm, join.terminals.from, join.terminals.to)
   if join.first == join.second { fail Refusal.shorted(first, through) }
   fail Refusal.joined(first, second, through)
 }
 
-// Says whether the wiring would be safe with these links as well.
-pub fn can_add(farm: Farm, added: [Link]) -> Bool {
-  claim result == keeps_apart(links_of(farm) + added, farm.energizers)
+// Says whether the wiring would be safe with these links and energizers as well.
+pub fn can_add(farm: Farm, links: [Link], energizers: [Energizer]) -> Bool {
+  claim result == keeps_apart(links_of(farm) + links, farm.energizers + energizers)
 
-  find_join(farm, all_links(farm) + added) is none
+  find_join(farm.posts.size, all_links(farm) + links, farm.energizers + energizers) is none
 }
 
 // `first` and `second` are the same energizer if it's shorted out.
 data Join { first: Size, second: Size, terminals: Link }
 
-fn find_join(farm: Farm, links: [Link]) -> Join? {
-  claim (result is none) == keeps_apart(links, farm.energizers)
+fn find_join(post_count: Size, links: [Link], energizers: [Energizer]) -> Join? {
+  claim (result is none) == keeps_apart(links, energizers)
 
-  group_of = joins.groups(farm.posts.size, links)
-  for i, energizer in farm.energizers {
+  group_of = joins.groups(post_count, links)
+  for i, energizer in energizers {
     if group_of[energizer.live] == group_of[energizer.earth] {
       terminals = Link { from: energizer.live, to: energizer.earth }
       return Join { first: i, second: i, terminals }
     }
 
     for earlier in 0..i {
-      if joined_terminals(group_of, farm.energizers[earlier], energizer) is some(terminals) {
+      if joined_terminals(group_of, energizers[earlier], energizer) is some(terminals) {
         return Join { first: earlier, second: i, terminals }
       }
     }
