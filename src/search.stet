@@ -9,7 +9,7 @@
 // every repair and then giving them up.
 import ./choices
 import ./farm { Change, Dollars, Farm, Money }
-import ./repairs
+import ./repairs { is_feed }
 import ./supply
 import ./survey { Finding }
 import ./trial { Trial }
@@ -70,14 +70,15 @@ fn Search.pare_down(edit self) {
   }
 }
 
-// Giving up a switch or a new run also saves whatever was to be spent on the wire that it fed.
+// Giving up a switch or a feed also saves whatever was to be spent on the wire that it fed.
 fn without(farm: Farm, chosen: [Size], repair: Size) -> List<Size> {
   claim if repairs.are_safe(farm, chosen) { repairs.are_safe(farm, result) } by {
     repairs.fewer_are_safe(farm, result, chosen)
   }
 
   rest = chosen.filter(each => each != repair)
-  if farm.repairs[repair].change is not :close(_) | :run(_) { return rest }
+  change = farm.repairs[repair].change
+  if change is not :close(_) and not is_feed(change) { return rest }
 
   supplies = supply.trace(repairs.apply(farm, rest))
   rest.filter(
@@ -111,22 +112,22 @@ fn fullest(farm: Farm, budget: Dollars) -> List<Size> {
   chosen
 }
 
-// Where the new runs can't all be built, the dearest needn't be the ones that work. So each that
+// Where the feeds can't all be built, the dearest needn't be the ones that work. So each that
 // was left out is tried in place of those that it would make a join with.
 fn best_fullest(farm: Farm, today: [Finding], budget: Dollars) -> Trial {
   claim if repairs.stays_safe(farm) { succeeds and repairs.are_safe(farm, result.chosen) }
 
   var best = trial.of(farm, today, fullest(farm, budget))
-  others = best.chosen.filter(repair => farm.repairs[repair].change is not :run(_))
-  runs =
-    choices.by_price(farm, budget).within.filter(repair => farm.repairs[repair].change is :run(_))
-  for run in runs {
-    if best.chosen.has(run) { continue }
+  others = best.chosen.filter(repair => not is_feed(farm.repairs[repair].change))
+  feeds =
+    choices.by_price(farm, budget).within.filter(repair => is_feed(farm.repairs[repair].change))
+  for feed in feeds {
+    if best.chosen.has(feed) { continue }
 
-    // It's the last run of a join that gives way, so they're offered in both orders.
-    built = runs.filter(each => best.chosen.has(each))
+    // It's the last feed of a join that gives way, so they're offered in both orders.
+    built = feeds.filter(each => best.chosen.has(each))
     for order in [built, built.reversed()] {
-      chosen = (copy others + buildable(farm, [run] + order + copy runs)).sorted()
+      chosen = (copy others + buildable(farm, [feed] + order + copy feeds)).sorted()
       if not choices.is_allowed(farm, no_limit, chosen) { continue }
       next = trial.of(farm, today, chosen)
       if is_more_promising(next, best) { best = next }
@@ -136,11 +137,11 @@ fn best_fullest(farm: Farm, today: [Finding], budget: Dollars) -> Trial {
   best
 }
 
-// Takes each of the new runs in turn, unless it would make a join with those already taken.
-fn buildable(farm: Farm, runs: [Size]) -> List<Size> {
+// Takes each of the feeds in turn, unless it would make a join with those already taken.
+fn buildable(farm: Farm, feeds: [Size]) -> List<Size> {
   var taken = List<Size>()
-  for run in runs {
-    if not taken.has(run) and repairs.can_make(farm, copy taken + [run]) { taken.push(run) }
+  for feed in feeds {
+    if not taken.has(feed) and repairs.can_make(farm, copy taken + [feed]) { taken.push(feed) }
   }
 
   taken

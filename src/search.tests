@@ -195,7 +195,23 @@ test "giving up a block's only feed gives up the work in that block, and no othe
   expect without(farm, [feed, 2, 3, 4, 5, 6, 7], feed) == [5, 6, 7]
 }
 
-// Only main can power the block, and only once it's all been cleared.
+test "giving up a new energizer gives up the work in its block, and no other" {
+  farm = farm_file.parse("""
+    target 3000
+    cow ohms=500 footing=0/0
+    energizer main shed earth curve=500:7500
+    run creek bridge ford metres=100 ohms-per-km=35
+    run tops trig tarn metres=100 ohms-per-km=35
+    repair solar cost=1 energizer ford curve=500:6000 stake=30/90
+    repair spray-creek cost=1 clear creek
+    repair battery cost=1 energizer trig curve=500:6000 stake=30/90
+    repair spray-tops cost=1 clear tops
+    """)
+
+  expect without(farm, [0, 1, 2, 3], 0) == [2, 3]
+}
+
+// Solar is too weak for the block. Main can power it, but only once it's all been cleared.
 fn weedy_block(feeds: Str) -> Farm {
   var text = """
     target 3000
@@ -210,8 +226,9 @@ fn weedy_block(feeds: Str) -> Farm {
 
     """
 
-  for i, feed in feeds.split(',').list() {
-    text += "repair feed{i} {feed} metres=10 ohms-per-km=35\n"
+  for i, feed in feeds.split_text(", ").list() {
+    settings = if feed.contains("energizer") { "stake=100/100" } else { "metres=10 ohms-per-km=35" }
+    text += "repair feed{i} {feed} {settings}\n"
   }
 
   for i in 0..20 {
@@ -230,6 +247,19 @@ test "it finds the feed that works for a weedy block, whatever the feeds that cl
     "cost=300 run gate p0, cost=700 run hut p20, cost=800 run hut p10",
     "cost=600 run gate barn, cost=100 run barn p0, cost=500 run hut p20",
     "cost=500 run hut p20, cost=600 run gate barn, cost=100 run barn p0",
+  )
+
+  expect plan.pick(weedy_block(feeds), 9000, 2000).best.restored == 20
+}
+
+test "it finds the feed that works for a weedy block, when some are new energizers" {
+  (strong, weak) = ("energizer p0 curve=open:9000,25:1800", "energizer p20 curve=500:2000")
+  feeds = each(
+    "cost=300 {strong}, cost=700 {weak}",
+    "cost=700 {strong}, cost=300 {weak}",
+    "cost=300 {strong}, cost=700 run hut p20",
+    "cost=300 run gate p0, cost=700 {weak}",
+    "cost=300 {strong.replace("p0", "barn")}, cost=100 run barn p0, cost=700 {weak}",
   )
 
   expect plan.pick(weedy_block(feeds), 9000, 2000).best.restored == 20
