@@ -11,7 +11,8 @@ type Block = gully | ridge | swamp | drain
 type Terminal = shed | rod | hut | peg
 type Start = terminal(Terminal) | block(Block)
 type Wire = Int where 1 <= it <= 3  // in 400s of ohms per km, where today's is 800
-type Work = run(Start, Block) | rewire(Block, Block, Wire)
+type Strength = Int where 1 <= it <= 3
+type Work = run(Start, Block) | rewire(Block, Block, Wire) | energizer(Block, Strength)
 type Cost = Int where 0 <= it <= 3
 type Budget = Int where 0 <= it <= 12
 data Quote { work: Work, cost: Cost }
@@ -24,6 +25,8 @@ fn Start.post(self) -> Str {
 }
 
 fn run_text(from: Start, to: Block) -> Text { "{from.post()} {to.name} metres=100 ohms-per-km=35" }
+
+fn curve_text(strength: Strength) -> Text { "curve=open:12000,500:{3500 * strength}" }
 
 // The farm with this work done.
 fn farm_text(done: [Quote]) -> Text {
@@ -50,6 +53,9 @@ fn farm_text(done: [Quote]) -> Text {
 
   for i, quote in done {
     if quote.work is :run(from, to) { text += "run new{i} {run_text(from, to)}\n" }
+    if quote.work is :energizer(at, strength) {
+      text += "energizer new{i} {at.name} pin{i} {curve_text(strength)}\nstake pin{i} ohms=40/150\n"
+    }
   }
 
   text
@@ -61,6 +67,7 @@ fn offers_text(quotes: [Quote]) -> Text {
     text += "repair q{i} cost={quote.cost} " + match quote.work {
       :run(from, to) => "run {run_text(from, to)}\n"
       :rewire(a, b, wire) => "rewire {a.name} {b.name} ohms-per-km={400 * wire}\n"
+      :energizer(at, strength) => "energizer {at.name} {curve_text(strength)} stake=40/150\n"
     }
   }
 
@@ -69,20 +76,22 @@ fn offers_text(quotes: [Quote]) -> Text {
 
 fn makes_a_join(done: [Quote]) -> Bool {
   var links: List<(Str, Str)> = [("swamp", "drain")]
+  var terminals = Terminal.all.map(terminal => terminal.name)
   for quote in done {
     if quote.work is :run(from, to) { links.push((from.post(), to.name)) }
+    if quote.work is :energizer(at, _) { terminals.push(at.name) }
   }
 
-  Terminal.all.any(terminal => {
+  terminals.any(terminal => {
     var reached = Set<Text>()
-    reached.add(terminal.name)
+    reached.add(terminal)
     for _ in links {
       for (a, b) in links {
         if reached.has(a) or reached.has(b) { reached.extend([a, b]) }
       }
     }
 
-    Terminal.all.count(other => reached.has(other.name)) > 1
+    terminals.count(other => reached.has(other)) > 1
   })
 }
 
@@ -106,7 +115,8 @@ test "no plan makes a join, and the best is the best of the sets that don't" (
   quotes = feeds.map(((from, to, cost)) => Quote { work: :run(:terminal(from), to), cost }) + others
   farm = farm_file.parse(farm_text([]) + offers_text(quotes))
   repairs.check_wiring(farm)
-  expect (repairs.join_by_all(farm) is not none) == makes_a_join(quotes)
+  runs = quotes.filter(quote => quote.work is :run(_, _))
+  expect (repairs.join_by_all(farm) is not none) == makes_a_join(runs)
 
   safe =
     subsets(quotes).filter(set => set.sum(quote => quote.cost) <= budget and not makes_a_join(set))
