@@ -66,10 +66,10 @@ pub spec fn are_all_made(farm: Farm, chosen: [Size], after: Farm) -> Bool {
 pub spec fn change_of(farm: Farm, repair: Size) -> Change? { farm.repairs.get(repair)?.change }
 
 spec fn has_stakes(farm: Farm, chosen: [Size], after: Farm) -> Bool {
-  added = chosen.filter_map(repair => if change_of(farm, repair) is some(:stake(stake)) {
-    stake
-  } else {
-    none
+  added = chosen.filter_map(repair => match change_of(farm, repair) {
+    some(:stake(stake)) => stake
+    some(:energizer(energizer, ohms)) => Stake { post: energizer.earth, ohms }
+    else => none
   })
 
   identical(after.stakes[..], farm.stakes + added)
@@ -139,13 +139,15 @@ spec fn has_switches(farm: Farm, chosen: [Size], after: Farm) -> Bool {
   }
 }
 
+// No farm file can replace an energizer that's only proposed, so that case is left open too.
 spec fn has_energizers(farm: Farm, chosen: [Size], after: Farm) -> Bool {
-  after.energizers.size == farm.energizers.size and every i, energizer in farm.energizers {
+  energizers = farm.energizers + new_energizers(farm, chosen)
+  after.energizers.size == energizers.size and every i, energizer in energizers {
     now = after.energizers[i]
     is_replaced = any repair in chosen { new_curve(farm, repair, i) is not none }
     identical(now, Energizer { ..energizer, curve: now.curve })
       and (is_replaced or identical(now.curve, energizer.curve))
-      and if is_replaced {
+      and if is_replaced and i < farm.energizers.size {
         any repair in chosen { identical(new_curve(farm, repair, i), some(now.curve)) }
       }
   }

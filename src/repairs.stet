@@ -1,7 +1,9 @@
 // What repairs do to a farm. A choice of repairs is a list of their positions in `Farm.repairs`.
+part proofs/repairs
+
 import ./farm { Change, Energizer, Farm, Money, Stake, WetDry }
 import ./effects
-import ./joins { Link }
+import ./joins { Link, are_joined }
 import ./wiring
 
 // Returns the farm as it would be after these repairs, with none left on offer.
@@ -151,11 +153,24 @@ pub fn join_by_all(farm: Farm) -> wiring.Refusal? {
   claim (result is none) == wiring.keeps_apart(links_after(farm, everything(farm)), farm.energizers)
 
   runs = everything(farm).filter(repair => farm.repairs[repair].change is :run(_))
+  prove effects.new_energizers(farm, runs).size == 0
+  proof only_runs_add_wire(farm, everything(farm))
+  prove links_after(farm, runs) == links_after(farm, everything(farm))
   wiring.check(apply(farm, runs)) catch refusal { return refusal }
   none
 }
 
 fn everything(farm: Farm) -> List<Size> { List.filled_by(farm.repairs.size, repair => repair) }
+
+proof fn only_runs_add_wire(farm: Farm, chosen: [Size]) {
+  claim identical(
+    effects.new_runs(
+      farm,
+      chosen.filter(repair => effects.change_of(farm, repair) is some(:run(_))),
+    ),
+    effects.new_runs(farm, chosen),
+  )
+}
 
 proof fn safe_once_made(farm: Farm, chosen: [Size], after: Farm) {
   require effects.are_all_made(farm, chosen, after)
@@ -168,28 +183,35 @@ proof fn safe_once_made(farm: Farm, chosen: [Size], after: Farm) {
     wiring.links_of(after),
     after.energizers,
     links_after(farm, chosen),
-    farm.energizers,
+    energizers_after(farm, chosen),
   )
   wiring.less_wire_is_safe(
     links_after(farm, chosen),
-    farm.energizers,
+    energizers_after(farm, chosen),
     wiring.links_of(after),
     after.energizers,
   )
 }
 
+// The counts matter, since an energizer that was bought twice would be joined to itself.
 pub proof fn fewer_are_safe(farm: Farm, fewer: [Size], more: [Size]) {
-  require every repair in fewer { more.has(repair) }
+  require every repair in fewer { times_in(fewer, repair) <= times_in(more, repair) }
   claim if are_safe(farm, more) { are_safe(farm, fewer) }
 
+  prove every repair in fewer { more.has(repair) }
+
+  apart_if_alone(farm, links_after(farm, more), more)
+  apart_if_alone(farm, links_after(farm, more), fewer)
   prove every run in effects.new_runs(farm, fewer) {
     any other in effects.new_runs(farm, more) { other.ends == run.ends }
   }
 
   wiring.less_wire_is_safe(
     links_after(farm, fewer),
-    farm.energizers,
+    energizers_after(farm, fewer),
     links_after(farm, more),
-    farm.energizers,
+    energizers_after(farm, fewer),
   )
 }
+
+spec fn times_in(chosen: [Size], repair: Size) -> Int { chosen.count(each => each == repair) }

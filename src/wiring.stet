@@ -28,7 +28,7 @@ pub spec fn links_of(farm: Farm) -> [Link] {
   farm.runs.map(run => run.ends) + farm.switches.map(switch => switch.ends)
 }
 
-spec fn are_apart(links: [Link], a: Energizer, b: Energizer) -> Bool {
+pub spec fn are_apart(links: [Link], a: Energizer, b: Energizer) -> Bool {
   not are_joined(links, a.live, b.live)
     and not are_joined(links, a.live, b.earth)
     and not are_joined(links, a.earth, b.live)
@@ -105,6 +105,13 @@ pub proof fn less_wire_is_safe(
       if are_joined(less, a, b) { are_joined(more, a, b) }
     }
   }
+}
+
+pub proof fn one_more_energizer(links: [Link], energizers: [Energizer], added: Energizer) {
+  claim keeps_apart(links, energizers + [added])
+    == (keeps_apart(links, energizers)
+      and not are_joined(links, added.live, added.earth)
+      and every other in energizers { are_apart(links, other, added) })
 }
 
 fn all_links(farm: Farm) -> List<Link> {
