@@ -22,6 +22,8 @@ fn warning(farm: Farm) -> Text {
 fn dollars_text(amount: Money) -> Text { "${amount.text().with_commas()}" }
 
 fn ranking(farm: Farm, today: [Finding], budget: Dollars) -> Text {
+  claim if repairs.stays_safe(farm) { succeeds }
+
   var rows: List<List<Text>> = [["Rank", "Repair", "Cost", "Restores", "Loses", "Still short"]]
   for i, alone in trial.rank(farm, today, budget) {
     rows.push([
@@ -47,6 +49,8 @@ fn ranking(farm: Farm, today: [Finding], budget: Dollars) -> Text {
 }
 
 fn recommendation(farm: Farm, today: [Finding], budget: Dollars, tries: Int) -> Text {
+  claim if repairs.stays_safe(farm) { succeeds }
+
   if today.all(finding => finding.passes) { return "No paddock needs restoring.\n" }
 
   picked = plan.pick(farm, budget, tries)

@@ -153,9 +153,7 @@ pub fn join_by_all(farm: Farm) -> wiring.Refusal? {
   claim (result is none) == wiring.keeps_apart(links_after(farm, everything(farm)), farm.energizers)
 
   runs = everything(farm).filter(repair => farm.repairs[repair].change is :run(_))
-  prove effects.new_energizers(farm, runs).size == 0
   proof only_runs_add_wire(farm, everything(farm))
-  prove links_after(farm, runs) == links_after(farm, everything(farm))
   wiring.check(apply(farm, runs)) catch refusal { return refusal }
   none
 }

@@ -107,13 +107,6 @@ pub proof fn less_wire_is_safe(
   }
 }
 
-pub proof fn one_more_energizer(links: [Link], energizers: [Energizer], added: Energizer) {
-  claim keeps_apart(links, energizers + [added])
-    == (keeps_apart(links, energizers)
-      and not are_joined(links, added.live, added.earth)
-      and every other in energizers { are_apart(links, other, added) })
-}
-
 fn all_links(farm: Farm) -> List<Link> {
   farm.runs.map(run => run.ends) + farm.switches.map(switch => switch.ends)
 }

@@ -27,7 +27,6 @@ proof fn apart_if_alone(farm: Farm, links: [Link], chosen: [Size]) {
   apart_if_alone(farm, links, rest)
   apart_with_one_more(farm, links, rest, last)
   alone_with_one_more(farm, links, rest, last)
-  prove chosen == rest + [last]
 }
 
 // Says that any energizer that the repair buys would be apart from all that are there by then.
@@ -47,33 +46,11 @@ proof fn apart_with_one_more(farm: Farm, links: [Link], chosen: [Size], repair: 
   claim wiring.keeps_apart(links, energizers_after(farm, chosen + [repair]))
     == (wiring.keeps_apart(links, energizers_after(farm, chosen))
       and fits_in(farm, links, chosen, repair))
-
-  if effects.new_energizer(farm, repair) is some(bought) {
-    prove identical(
-      energizers_after(farm, chosen + [repair]),
-      energizers_after(farm, chosen) + [bought],
-    )
-    wiring.one_more_energizer(links, energizers_after(farm, chosen), bought)
-    prove (every other in effects.new_energizers(farm, chosen) {
-      wiring.are_apart(links, other, bought)
-    })
-      == every each in chosen {
-        if effects.new_energizer(farm, each) is some(other) {
-          wiring.are_apart(links, other, bought)
-        }
-      }
-  } else {
-    prove identical(energizers_after(farm, chosen + [repair]), energizers_after(farm, chosen))
-  }
 }
 
 proof fn alone_with_one_more(farm: Farm, links: [Link], chosen: [Size], repair: Size) {
   claim stand_alone(farm, links, chosen + [repair])
     == (stand_alone(farm, links, chosen) and fits_in(farm, links, chosen, repair))
-
-  prove every each: Size {
-    times_in(chosen + [repair], each) == times_in(chosen, each) + Int(each == repair)
-  }
 
   prove chosen.has(repair) == (times_in(chosen, repair) > 0)
 }
