@@ -43,12 +43,15 @@ Each line is one thing, in any order, and `#` starts a comment. Wires meet at po
 | `repair earthing cost=150 stake rod ohms=15/50` | Another stake. |
 | `repair lead-out cost=1100 run shed ford metres=1500 ohms-per-km=11` | A new run. |
 | `repair bigger cost=1900 replace main curve=open:9800,100:7000` | Another energizer in its place. |
+| `repair solar cost=850 energizer ford curve=open:8500,500:6000,100:2100 stake=30/90` | A new energizer, with its live terminal at a post that's there today. Its earth terminal is wired only to a stake of its own, which has those ohms. |
 | `reading shed ford wet volts=4300 amps=27` | What a fault finder reads at the first post, `wet` or `dry`, with no cow there: whole volts to the soil, and the amps, to a tenth, into the run or closed switch that leads to the second post. |
 | `earth-test main wet volts=900` | The whole volts that an energizer loses at its earth. |
 
 Quotes may overlap. A plan may have any rewirings, and pays for each in full. A run that several of them name gets the lowest ohms per km among them. A plan never has two replacements for one energizer.
 
 You may also quote for feeding one block from either of two energizers. Repairs that would together join two energizers, or short one out, are each ranked, but are never all in one plan. With a budget, a warning follows the ranking if building every proposed run would make such a join. A farm is refused for a join only if it has one today, or if one repair would make one by itself.
+
+For a block that has wire but no power, you can quote for a new energizer on the spot, beside any new runs to it. A plan may buy several energizers, along with other repairs, but never one that would be joined to another. The warning above is about proposed runs alone, and doesn't count these. Until it's bought, a new energizer isn't there: it has no row, makes no section live, and can't be named by `replace` or `earth-test`. A block behind an open switch is still joined to its old energizer, so a quote for a new one there gets the farm refused.
 
 ## A visit with readings
 Nobody can measure weeds in mS/km, so type a guess, and let a fault finder correct it. [examples/visit.readings](examples/visit.readings) has three lines to add to the farm:
@@ -66,7 +69,7 @@ With `cat examples/dairy.farm examples/visit.readings | tmp/main -`, this table 
 
 A reading covers its wire, and all that's fed through it today. It multiplies the weeds on those runs by one factor, so that the amps per volt there come closest to what was read. Readings further out in the same ground are settled first, and keep their own runs. An earth test then does the same to the ohms of every stake that's wired to that energizer's earth. A factor is in thousandths, from 0.001 to 1,000. What's scaled in only one ground gets the same factor in the other.
 
-Dead runs, stakes on live posts, and proposed runs and stakes keep their typed figures. The rest of the report, repairs and all, is for the scaled farm, and "Solved" is what that farm gives. A row is `OFF`, and a warning follows the table, if a solved figure misses the one read by more than a tenth, and also by more than 100 V or 1 A. Look for something that the file doesn't have, such as a rusty joint.
+Dead runs, stakes on live posts, proposed runs and stakes, and a new energizer's stake keep their typed figures. The rest of the report, repairs and all, is for the scaled farm, and "Solved" is what that farm gives. A row is `OFF`, and a warning follows the table, if a solved figure misses the one read by more than a tenth, and also by more than 100 V or 1 A. Look for something that the file doesn't have, such as a rusty joint.
 
 The limits:
 - No reading can be on a loop, since the fence beyond it is fed another way too. A loop that's wholly beyond a reading is fine. The farm is also refused if a reading has no wire, is on a dead or an earth wire, faces toward the energizer, or repeats another in the same ground.
@@ -100,6 +103,7 @@ These are proved for every farm, once its file has been read. They're about runs
 
 **Repairs**
 - A choice of repairs clears, rewires, closes, replaces or adds all that its repairs name, and changes nothing else. A rewired run gets the lowest ohms per km of the repairs that name it, whatever their order in the file.
+- A new energizer and its stake are added just when their repair is chosen, and it then counts as an energizer in all that's said here about joins.
 - The ranking has each repair that's within the budget once, with the figures from solving the farm with just that repair. They go by fewest paddocks lost, most restored, least shortfall and least cost. The list of those over the budget has all the others, and only those.
 - Every choice is tried exactly when the budget allows no more than `--tries` of them.
 - The plan is then within the budget, has no repair twice, joins no two energizers, shorts none out, and leaves every paddock that passes today passing. No other set of repairs that's within the budget, makes no join, has no two alternatives and loses no paddock restores more paddocks, or as many for less. Ties go to the fewest repairs, and then to the least shortfall. That the only alternatives are two replacements for one energizer is only tested.
@@ -110,6 +114,7 @@ The rest is only tested:
 - The volts. They're compared with circuits worked by hand, and with a slow model of the whole farm on generated fences.
 - Finding a run's weakest spot, which is compared with a walk along thousands of generated runs, on energizer curves of any steepness. It's a scan, so it isn't exact. The worst that a hunt for bad cases found was about 1 V too high, on a weedy run of over 4,000 ohms.
 - Which readings are refused, what each one scales, that its factor is the closest, and that the report is the one you'd get by typing the scaled figures in. They're compared on generated visits with a model that cuts each wire to see what it feeds, and types each scaled farm out afresh.
+- That a quoted energizer changes nothing in today's report, that nothing else is wired to its earth, and that once it's bought, every paddock gets what it would if the energizer and its stake were typed in. The two farms are compared on generated blocks, with the quotes in either order.
 - How good a search's plan is. It's compared with trying every choice on small farms, and with mending everything from the shed outwards on larger ones. On a tight budget, it sometimes falls a paddock or two short of that.
 - That the warning is printed just when all the proposed runs would make a join, and the route that it or a refusal names.
 - That nothing is bought if it would restore no paddock.

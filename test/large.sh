@@ -62,6 +62,22 @@ grep -q '^Warning: with every proposed run built, energizers main and solar are 
 grep -q '^It restores 100 paddocks' out
 grep -q '^Total  *\$1,000.00' out
 
+# Each of 100 dead gullies can have a new run or its own energizer. The run to gully i costs i
+# dollars, so the first 50 get runs, for $1,275, and the rest get energizers, for $2,525.
+{
+  header
+  awk 'BEGIN { for (i = 1; i <= 100; i++) {
+    wire = "metres=100 ohms-per-km=35"
+    print "run r" i, "a" i, "b" i, wire
+    print "paddock k" i, "r" i
+    print "repair solar" i, "cost=50.50 energizer b" i, "curve=open:9000,25:1800 stake=100/100"
+    print "repair main" i, "cost=" i, "run p0 a" i, wire
+  } }'
+} | "$PROGRAM" - --budget 9000 --tries 10000 > out
+test "$(grep -c '^Warning' out)" = 0
+grep -q '^It restores 100 paddocks' out
+grep -q '^Total  *\$3,800.00' out
+
 # Each of 100,000 runs in a line is read, and leaks three times what was typed. There's next to no
 # resistance, so the fence is 333 ohms, and loses 3,000 V at an earth of just over twice 100.
 {
