@@ -86,10 +86,11 @@ To find a factor, it solves the part of the fence that the reading scales about 
 Each choice of repairs is judged by solving the farm again. A set that would make a join isn't a choice. If the budget allows no more than `--tries` choices, it tries them all, and prints "The best plan". Otherwise it searches, both up from no repairs and down from all of them, prints "The best plan found", and warns that there may be a better one. By default that's about 60,000 choices on a farm of 100 runs, and takes up to ten seconds or so. A search always finishes a pass over the repairs, so with a thousand on offer it takes minutes.
 
 ## What's proved, and what's tested
-These are proved for every farm, once its file has been read. They're about runs of the program that finish, so they don't rule out a crash.
+These are proved for every farm, once its file has been read. They don't rule out a crash. They're about the farm as it's typed: a misspelt post is another post, so it can hide a join.
 
 **Wiring**
-- A farm whose readings are accepted, or that has none, gets a report if and only if no runs or switches, open or closed, join two energizers or an energizer's own two terminals, either today or after any one repair made by itself. Otherwise the command exits with 1, and writes no report.
+- A farm is refused if it has a join today, or if any one repair would make one by itself. A join is any chain of runs or switches, open or closed, between two energizers, or between one energizer's two terminals. The command then exits with 1, and writes no report.
+- Every other farm gets a report, unless one of its readings is refused.
 - The list of dead sections has each run that's cut off from every energizer once, and no other run. Naming the switch that it's behind is only tested.
 
 **Readings**
@@ -98,15 +99,16 @@ These are proved for every farm, once its file has been read. They're about runs
 - The order of the readings changes no factor, and nothing in the scaled farm.
 
 **Paddocks**
-- A paddock's wet reading is the lowest of its runs' readings in the farm solved for wet ground, with its own wet footing, and likewise for dry. It passes exactly when both meet the target. The volts in that solution, and finding a run's weakest spot, are only tested.
+- A paddock's "Cow, wet" is the lowest that was found on any of its runs, in wet ground and with its own wet footing, and likewise for "Cow, dry". It passes exactly when both meet the target. The volts themselves, and finding a run's weakest spot, are only tested.
 - A paddock never passes unless every one of its runs is connected to an energizer's live terminal.
 
 **Repairs**
 - A choice of repairs clears, rewires, closes, replaces or adds all that its repairs name, and changes nothing else. A rewired run gets the lowest ohms per km of the repairs that name it, whatever their order in the file.
-- A new energizer and its stake are added just when their repair is chosen, and it then counts as an energizer in all that's said here about joins.
+- A new energizer and its stake are added just when their repair is chosen. It counts as any other energizer does when a farm is refused, or a plan ruled out, for a join.
 - The ranking has each repair that's within the budget once, with the figures from solving the farm with just that repair. They go by fewest paddocks lost, most restored, least shortfall and least cost. The list of those over the budget has all the others, and only those.
-- Every choice is tried exactly when the budget allows no more than `--tries` of them.
-- The plan is then within the budget, has no repair twice, joins no two energizers, shorts none out, and leaves every paddock that passes today passing. No other set of repairs that's within the budget, makes no join, has no two alternatives and loses no paddock restores more paddocks, or as many for less. Ties go to the fewest repairs, and then to the least shortfall. That the only alternatives are two replacements for one energizer is only tested.
+- Every choice of repairs is tried if the budget allows no more than `--tries` of them. Otherwise the plan comes from a search.
+- When every choice is tried, the plan is within the budget, has no repair twice, makes no join, and loses no paddock that passes today.
+- That plan is also the best: no other choice that keeps those rules restores more paddocks, or as many for less. Ties go to the fewest repairs, and then to the least shortfall. The proof leaves out sets with two repairs that clash. Only two replacements for one energizer clash, but that part is only tested.
 
 A plan from a search is checked on every call: if it were over the budget, had a repair twice, made a join or lost a paddock, the program would crash and not print it.
 
@@ -115,8 +117,8 @@ The rest is only tested:
 - Finding a run's weakest spot, which is compared with a walk along thousands of generated runs, on energizer curves of any steepness. It's a scan, so it isn't exact. The worst that a hunt for bad cases found was about 1 V too high, on a weedy run of over 4,000 ohms.
 - Which readings are refused, what each one scales, that its factor is the closest, and that the report is the one you'd get by typing the scaled figures in. They're compared on generated visits with a model that cuts each wire to see what it feeds, and types each scaled farm out afresh.
 - That a quoted energizer changes nothing in today's report, that nothing else is wired to its earth, and that once it's bought, every paddock gets what it would if the energizer and its stake were typed in. The two farms are compared on generated blocks, with the quotes in either order.
-- How good a search's plan is. It's compared with trying every choice on small farms, and with mending everything from the shed outwards on larger ones. On a tight budget, it sometimes falls a paddock or two short of that.
+- How good a search's plan is. It's compared with trying every choice on small farms, and with mending everything from the shed outwards on larger ones. On a tight budget, it sometimes falls a paddock or two short of that. It can miss by far more, even with money for every repair: [REVIEWS.md](REVIEWS.md) has a farm where it finds no plan, though one restores 40 paddocks.
 - That the warning is printed just when all the proposed runs would make a join, and the route that it or a refusal names.
 - That nothing is bought if it would restore no paddock.
 - Reading the file and the command line.
-- Putting all of the above into words and tables. The proofs stop at the lists and figures that the report is made from.
+- Putting all of the above into words and tables, such as printing "The best plan" only when every choice was tried, and "The best plan found" after a search. The proofs stop at the lists and figures that the report is made from.
