@@ -16,6 +16,7 @@
 10. No row is marked `ok` if a solved figure, as shown, misses the one read by more than a tenth of it and also by more than 100 V or 1 A.
 11. The order of the readings never changes a factor.
 12. Once it's bought, a new energizer gives every paddock exactly what the same energizer and stake would give if they were typed into the farm. Until then, it isn't there.
+13. With money for every repair, adding a rival quote for a feed or an energizer doesn't cost a block of paddocks.
 
 ## Other rules
 - Names match whatever their case, and however a macron was typed. Each kind of thing has its own names.

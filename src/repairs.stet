@@ -68,6 +68,18 @@ pub fn are_alternatives(a: Change, b: Change) -> Bool {
 // an open switch counts as one already.
 pub fn is_feed(change: Change) -> Bool { change is :run(_) | :energizer(_, _) }
 
+// A post at each place where the work is done.
+pub fn sites(farm: Farm, change: Change) -> List<Size> {
+  match change {
+    :clear(runs) | :rewire(runs, _) => runs.map(run => farm.runs[run].ends.from)
+    :close(switch) => [farm.switches[switch].ends.from]
+    :replace(energizer, _) => [farm.energizers[energizer].live]
+    :stake(stake) => [stake.post]
+    :run(run) => [run.ends.from]
+    :energizer(energizer, _) => [energizer.live]
+  }
+}
+
 // Says that with these repairs made, no two energizers would be joined, and none shorted out.
 pub spec fn are_safe(farm: Farm, chosen: [Size]) -> Bool {
   opaque

@@ -6,15 +6,18 @@
 //
 // Some repairs only pay off together, as a switch does with clearing all the weeds behind it, and
 // no step toward them looks promising. So it first seeds the bands from the other end, by making
-// every repair and then giving them up.
+// the repairs that would be best with money for everything, and then giving them up.
 import ./choices
-import ./farm { Change, Dollars, Farm, Money }
+import ./farm { Dollars, Farm, Money }
+import ./ideal
+import ./moves { no_limit }
 import ./repairs { is_feed }
 import ./supply
 import ./survey { Finding }
 import ./trial { Trial }
 
-const no_limit: Dollars = Money.units(Int.max_value())
+// A long list is pared by one part in this many, which takes about as many tries for each repair.
+const cuts = 50
 
 type Search {
   farm: read Farm,
@@ -33,22 +36,35 @@ pub fn propose(farm: Farm, today: [Finding], budget: Dollars, tries: Int) -> Lis
   var search = Search { farm, today, budget, best: nothing }
   search.tried.add([])
   search.explore([])
-  search.pare_down()
+
+  start = ideal.find(farm, today, budget, max(tries / 4, 10 * farm.repairs.size))
+  search.pare_down(start.best)
+  var left = tries - start.tries
+
+  // On a tight budget, another start may end somewhere better, if there are tries to spare.
+  paring = cuts * farm.repairs.size
+  if left >= 2 * paring {
+    search.pare_down(best_fullest(farm, today, budget))
+    left -= paring
+  }
+
   while search.bands.any(band => not band.is_empty()) {
     search.sweep()
     search.polish()
-    if search.tried.size >= tries { break }
+    if search.tried.size >= left { break }
   }
 
   search.best.chosen
 }
 
-// Goes from the fullest choice to the empty one, giving up whatever would be missed least.
-fn Search.pare_down(edit self) {
-  claim if repairs.stays_safe(old @farm) { succeeds }
+// Goes from a full choice to the empty one, giving up whatever would be missed least.
+fn Search.pare_down(edit self, take from: Trial) {
+  claim if repairs.stays_safe(old @farm) and repairs.are_safe(old @farm, (old from).chosen) {
+    succeeds
+  }
+
   claim identical(@farm, old @farm)
 
-  var from = best_fullest(@farm, @today, @budget)
   @consider(from)
   while not from.chosen.is_empty() {
     invariant if repairs.stays_safe(@farm) { repairs.are_safe(@farm, from.chosen) }
@@ -59,7 +75,7 @@ fn Search.pare_down(edit self) {
 
     // A long list is cut by several at a time, so that the tries don't grow as its square. Each is
     // tried again first, since it may have been spare only while another was there.
-    spare = ranked[..ranked.size.ceil_div(50)]
+    spare = ranked[..ranked.size.ceil_div(cuts)]
     (bearable, _) = spare[spare.size - 1]
     for (_, repair) in spare {
       next = trial.of(@farm, @today, without(@farm, from.chosen, repair))
@@ -82,20 +98,8 @@ fn without(farm: Farm, chosen: [Size], repair: Size) -> List<Size> {
 
   supplies = supply.trace(repairs.apply(farm, rest))
   rest.filter(
-    each => sites(farm, farm.repairs[each].change).any(post => supplies[post] is not :dead)
+    each => repairs.sites(farm, farm.repairs[each].change).any(post => supplies[post] is not :dead)
   )
-}
-
-// A post at each place where the work is done.
-fn sites(farm: Farm, change: Change) -> List<Size> {
-  match change {
-    :clear(runs) | :rewire(runs, _) => runs.map(run => farm.runs[run].ends.from)
-    :close(switch) => [farm.switches[switch].ends.from]
-    :replace(energizer, _) => [farm.energizers[energizer].live]
-    :stake(stake) => [stake.post]
-    :run(run) => [run.ends.from]
-    :energizer(energizer, _) => [energizer.live]
-  }
 }
 
 // Every repair that the budget would cover by itself, with the dearest of any that clash.
@@ -103,13 +107,7 @@ fn fullest(farm: Farm, budget: Dollars) -> List<Size> {
   claim if repairs.stays_safe(farm) { repairs.are_safe(farm, result) }
 
   affordable = choices.by_price(farm, budget).within
-  var chosen = List<Size>()
-  for repair in affordable.sorted_by(each => -farm.repairs[each].cost.units) {
-    more = toggled(chosen, repair)
-    if choices.is_allowed(farm, no_limit, more) { chosen = more }
-  }
-
-  chosen
+  moves.fit_in(farm, [], affordable.sorted_by(each => -farm.repairs[each].cost.units))
 }
 
 // Where the feeds can't all be built, the dearest needn't be the ones that work. So each that

@@ -56,7 +56,7 @@ pub fn trace(farm: Farm) -> List<Supply> {
   group_of.map(group => of_group[group])
 }
 
-fn connected_groups(farm: Farm) -> List<Size> {
+pub fn connected_groups(farm: Farm) -> List<Size> {
   joins.groups(farm.posts.size, farm.runs.map(run => run.ends) + closed_switches(farm))
 }
 

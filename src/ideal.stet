@@ -1,0 +1,149 @@
+// Looks for the repairs that would restore the most paddocks if there were money for all of them.
+//
+// That isn't simply every repair. Rival feeds and replacements can't all be bought, and closing the
+// switch to a swamp can drag a whole block down, and make the best feed look like the worst. But
+// clearing a live wire never lowers a voltage. So it clears them all, and only weighs the other
+// repairs, which are its options.
+import ./choices
+import ./farm { Change, Dollars, Farm }
+import ./joins { Link }
+import ./moves { fit_in }
+import ./repairs
+import ./supply { Supply }
+import ./survey { Finding }
+import ./trial { Trial }
+
+// `tries` is how many it took.
+pub data Ideal { best: Trial, tries: Int }
+
+type Climber { farm: read Farm, today: [Finding], tries: Int = 0 }
+
+// It leaves out any repair that's over the budget by itself. It always finishes a climb, so it may
+// go over `tries`.
+pub fn find(farm: Farm, today: [Finding], budget: Dollars, tries: Int) -> Ideal {
+  claim if repairs.stays_safe(farm) { succeeds and repairs.are_safe(farm, result.best.chosen) }
+
+  supplies = supply.trace(farm)
+  affordable = choices.by_price(farm, budget).within
+  sprays = affordable.filter(repair => is_harmless(farm, supplies, farm.repairs[repair].change))
+  options = affordable.filter(repair => not sprays.has(repair))
+
+  var climber = Climber { farm, today }
+  var best = trial.of(farm, today, fit_in(farm, [], sprays))
+  for _, of_fence in by_fence(farm, options) {
+    share = tries / options.size * of_fence.size
+    best = climber.try_all(best.chosen, of_fence, budget, share)
+      else climber.search(best.chosen, of_fence, share)
+  }
+
+  Ideal { best, tries: climber.tries }
+}
+
+// Weeds on an earth wire help to earth it.
+fn is_harmless(farm: Farm, supplies: [Supply], change: Change) -> Bool {
+  change is :clear(runs) and runs.all(run => supplies[farm.runs[run].ends.from] is not :earth(_))
+}
+
+// Fences that no switch or proposed run could connect have no effect on each other, so their
+// options can be settled one fence at a time.
+fn by_fence(farm: Farm, options: [Size]) -> Map<Size, List<Size>> {
+  var links = farm.runs.map(run => run.ends) + farm.switches.map(switch => switch.ends)
+  for energizer in farm.energizers {
+    links.push(Link { from: energizer.live, to: energizer.earth })
+  }
+
+  for repair in options {
+    posts = repairs.sites(farm, farm.repairs[repair].change)
+    for post in posts { links.push(Link { from: posts[0], to: post }) }
+    if farm.repairs[repair].change is :run(run) { links.push(run.ends) }
+  }
+
+  fence_of = joins.groups(farm.posts.size, links)
+  options.group_by(repair => fence_of[repairs.sites(farm, farm.repairs[repair].change)[0]])
+}
+
+// Adds the best set of the options to `settled`, or returns none if there are over `limit` sets.
+fn Climber.try_all(
+  edit self,
+  settled: [Size],
+  options: [Size],
+  budget: Dollars,
+  limit: Int,
+) -> Trial? {
+  on_offer = Farm { ..@farm, repairs: options.map(repair => @farm.repairs[repair]) }
+  sets = try choices.all(on_offer, budget, limit)
+  @best_of(sets.map(set => fit_in(@farm, settled, set.map(i => options[i]))))
+}
+
+// Climbs from the fence as it's wired today, so a swamp is only ever let in on its merits.
+//
+// A climb stops short where a move only pays after others, as a better feed may once a swamp is
+// shut off again. So it then forces each change of wiring in turn, and climbs on from there.
+fn Climber.search(edit self, settled: [Size], options: [Size], tries: Int) -> Trial {
+  before = @tries
+  singles: List<List<Size>> = options.map(repair => [repair])
+  all_moves = singles + moves.routes(@farm, options)
+  upkeep = options.filter(repair => not is_wiring(@farm.repairs[repair].change))
+  var best = @climb(trial.of(@farm, @today, fit_in(@farm, settled, upkeep)), all_moves)
+
+  forced_moves = all_moves.filter(move => is_wiring(@farm.repairs[move[0]].change))
+  var turn = 0, last_gain = 0
+  while turn - last_gain < forced_moves.size and best.shortfall > 0 and @tries - before < tries {
+    move = forced_moves[turn % forced_moves.size]
+    turn += 1
+    forced = @best_of(moves.make(@farm, best.chosen, move)) else panic("a move leads somewhere")
+    next = @climb(forced, all_moves, held: move)
+    if merit(next) < merit(best) {
+      best = @climb(next, all_moves)
+      last_gain = turn
+    }
+  }
+
+  best
+}
+
+// Says that it changes what's powered, or by what.
+fn is_wiring(change: Change) -> Bool {
+  change is :close(_) | :replace(_, _) or repairs.is_feed(change)
+}
+
+// Makes moves until none does any good, but leaves the `held` repairs as they are.
+fn Climber.climb(edit self, take from: Trial, all_moves: [List<Size>], held: [Size] = []) -> Trial {
+  loop {
+    var made = List<Size>(), candidates = List<List<Size>>()
+    for i, move in all_moves {
+      for chosen in make_around(@farm, from.chosen, move, held) {
+        made.push(i)
+        candidates.push(chosen)
+      }
+    }
+
+    merits = @try_each(candidates).map(merit)
+    gains =
+      List.filled_by(merits.size, i => (merits[i], made[i])).filter(gain => gain.0 < merit(from))
+    if gains.is_empty() { return from }
+
+    // The best move goes first. Each of the others is tried again, and made if it still helps.
+    for (_, i) in gains.sorted() {
+      next = @best_of(make_around(@farm, from.chosen, all_moves[i], held)) else continue
+      if merit(next) < merit(from) { from = next }
+    }
+  }
+}
+
+fn make_around(farm: Farm, from: [Size], move: [Size], held: [Size]) -> List<List<Size>> {
+  moves.make(farm, from, move)
+    .filter(chosen => held.all(repair => chosen.has(repair) == from.has(repair)))
+}
+
+fn Climber.best_of(edit self, candidates: [List<Size>]) -> Trial? {
+  @try_each(candidates).min_by(tried => (merit(tried), tried.cost.units))
+}
+
+fn Climber.try_each(edit self, candidates: [List<Size>]) -> List<Trial> {
+  @tries += candidates.size
+  trial.of_each(@farm, @today, candidates)
+}
+
+// The lowest is the best. No plan may lose a paddock, however many it would restore.
+fn merit(tried: Trial) -> (Int, Int, Int) { (tried.lost, -tried.restored, tried.shortfall) }
