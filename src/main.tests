@@ -1120,8 +1120,47 @@ test "a new energizer and another feed for its block aren't a choice together" {
     """)
 }
 
-test "the warning about proposed runs leaves quoted energizers out" {
-  expect answer(dead_gully + solar_quote + two_feeds, 1000).contains(
+test "if the proposed runs alone make a join, the one warning leaves quoted energizers out" {
+  report = answer(dead_gully + solar_quote + two_feeds, 1000)
+  expect report.count("Warning") == 1
+  expect report.contains(
     "built, energizers main and solar are joined through run race, run from-yards (proposed), run gully, run from-trig (proposed), run boundary.\n"
+  )
+}
+
+test "the warning counts a quoted energizer, and a run to its block that's over the budget" {
+  feed = "repair feed cost=2000 run yards ford metres=2000 ohms-per-km=35"
+  expect answer(outlying_gully + solar_quote + feed, 1200).contains("""
+       1  solar   $850.00         1      0          0 V
+    Over the budget: feed.
+    Warning: with every proposed run built and every proposed energizer bought, energizers main and solar (proposed) are joined through run race, run feed (proposed).
+
+    The best plan within $1,200.00:
+      solar  $850.00
+    Total    $850.00
+    """)
+
+  expect not answer(outlying_gully + solar_quote + feed).contains("Warning")
+  expect not answer(outlying_gully + solar_quote, 1200).contains("Warning")
+}
+
+test "the warning counts two energizers for one block, and names them in the file's order" {
+  battery = """
+    repair battery cost=1400 energizer ford curve=open:9000,500:7000,100:3500 stake=25/70
+
+    """
+
+  (quotes, join) = each(
+    (solar_quote + battery, "solar (proposed) and battery (proposed) are joined at one post"),
+    (
+      battery.replace("ford", "willows") + solar_quote,
+      "battery (proposed) and solar (proposed) are joined through run gully",
+    ),
+  )
+
+  // It's there even if there's nothing to buy, or no need to.
+  farm = each(outlying_gully, outlying_gully.replace("paddock gully gully", ""))
+  expect answer(farm + quotes, each(0, 1200)).contains(
+    ".\nWarning: with every proposed run built and every proposed energizer bought, energizers {join}.\n\n"
   )
 }
