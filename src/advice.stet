@@ -11,10 +11,19 @@ import ./trial
 pub fn of(farm: Farm, today: [Finding], budget: Dollars, tries: Int) -> Text {
   claim if repairs.stays_safe(farm) { succeeds }
 
+  // No budget and no plan leaves the warning out.
+  claim if succeeds {
+    result
+      == ranking(farm, today, budget) + warning(farm) + "\n" + recommendation(farm, today, budget, tries)
+  }
+
   ranking(farm, today, budget) + warning(farm) + "\n" + recommendation(farm, today, budget, tries)
 }
 
 fn warning(farm: Farm) -> Text {
+  // There's one just when the quotes, all taken together, would make a join.
+  claim result.is_empty() == repairs.are_safe(farm, repairs.everything(farm))
+
   join = repairs.join_by_all(farm) else return ""
   "Warning: with every proposed run built, {join}.\n"
 }

@@ -2,6 +2,7 @@
 // model finds joins by spreading out from each terminal, and types each repaired farm out afresh.
 import ./farm { Dollars, Money }
 import ./farm_file
+import ./main { answer }
 import ./plan
 import ./repairs
 import ./survey
@@ -129,4 +130,24 @@ test "no plan makes a join, and the best is the best of the sets that don't" (
     expect picked.is_certain == (tries == safe.size)
     if picked.is_certain { expect score(bought) == safe.map(score).min() }
   }
+}
+
+test "with any budget, one warning says if all the quotes together would make a join" (
+  quotes: [Quote; 4],
+  budget: Budget,
+) {
+  text = farm_text([]) + offers_text(quotes)
+  warnings =
+    answer(text, Money.units(100 * budget)).lines().filter(line => line.starts_with("Warning"))
+  runs = quotes.filter(quote => quote.work is :run(_, _))
+  expected = if makes_a_join(runs) {
+    "Warning: with every proposed run built"
+  } else if makes_a_join(quotes) {
+    "Warning: with every proposed run built and every proposed energizer bought"
+  } else {
+    ""
+  }
+
+  expect warnings.map(line => line.cut(',').0).join("\n") == expected
+  expect not answer(text).contains("Warning")
 }

@@ -170,7 +170,11 @@ pub fn join_by_all(farm: Farm) -> wiring.Refusal? {
   none
 }
 
-fn everything(farm: Farm) -> List<Size> { List.filled_by(farm.repairs.size, repair => repair) }
+pub fn everything(farm: Farm) -> List<Size> {
+  claim result.size == farm.repairs.size and every i, repair in result { repair == i }
+
+  List.filled_by(farm.repairs.size, repair => repair)
+}
 
 proof fn only_runs_add_wire(farm: Farm, chosen: [Size]) {
   claim identical(
