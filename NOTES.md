@@ -1,7 +1,7 @@
 # Notes
 
 ## Open questions
-- Should the warning after the ranking count quoted energizers too? It speaks of "every proposed run", and a new energizer isn't there until it's bought, so it doesn't. A new energizer and a new run to the same block are never in one plan, but nothing warns a farmer who buys the other one later.
+None.
 
 ## Rules that must always hold
 1. A farm whose wiring joins two energizers today is always refused. An open switch joins them, and so does a shared earth.
@@ -17,6 +17,7 @@
 11. The order of the readings never changes a factor.
 12. Once it's bought, a new energizer gives every paddock exactly what the same energizer and stake would give if they were typed into the farm. Until then, it isn't there.
 13. With money for every repair, adding a rival quote for a feed or an energizer doesn't cost a block of paddocks.
+14. Given a budget, the report warns whenever the quotes, all taken together, would join two energizers.
 
 ## Other rules
 - Names match whatever their case, and however a macron was typed. Each kind of thing has its own names.
@@ -31,7 +32,7 @@
 - A farm is also refused if any one repair would make a join by itself, whatever it costs, and with or without a budget. The message traces the join that the first such repair makes.
 - So a quote for a new energizer gets the farm refused if its post is wired to either terminal of one of today's, even through an open switch. The message calls it by its repair's name, as in "solar (proposed)".
 - Repairs that only make a join together are each ranked as usual. A set that makes a join isn't a choice, so it doesn't count toward `--tries`.
-- With a budget, a warning follows the ranking and any "Over the budget" line if all the proposed runs together would make a join, counting those over the budget, and no new energizer. Without a budget there's no warning.
+- The warning of a join follows the ranking and any "Over the budget" line. There's one at most, and none without a budget. If the proposed runs alone make a join, it's about that one. It traces a join as a refusal does, naming today's energizers before quoted ones, and those in the file's order.
 - Any rewirings may be bought together, and each is paid for in full. A run gets the lowest ohms per km of those that name it, even if that's worse than its old wire. Two replacements for one energizer are never in one plan.
 - The ranking has the repairs that lose fewest paddocks first, and then goes by most restored, least shortfall and least cost. A paddock's shortfall is in its worse ground.
 - Of plans that restore as many paddocks for the same cost, the one with fewest repairs wins, and then the one that leaves least shortfall. Nothing is bought if it would restore no paddock.

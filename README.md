@@ -49,9 +49,9 @@ Each line is one thing, in any order, and `#` starts a comment. Wires meet at po
 
 Quotes may overlap. A plan may have any rewirings, and pays for each in full. A run that several of them name gets the lowest ohms per km among them. A plan never has two replacements for one energizer.
 
-You may also quote for feeding one block from either of two energizers. Repairs that would together join two energizers, or short one out, are each ranked, but are never all in one plan. With a budget, a warning follows the ranking if building every proposed run would make such a join. A farm is refused for a join only if it has one today, or if one repair would make one by itself.
+You may also quote for feeding one block from either of two energizers. Repairs that would together join two energizers, or short one out, are each ranked, but are never all in one plan. With a budget, a warning follows the ranking if building every proposed run and buying every proposed energizer would make such a join, counting those that are over the budget. A farm is refused for a join only if it has one today, or if one repair would make one by itself.
 
-For a block that has wire but no power, you can quote for a new energizer on the spot, beside any new runs to it. A plan may buy several energizers, along with other repairs, but never one that would be joined to another. The warning above is about proposed runs alone, and doesn't count these. Until it's bought, a new energizer isn't there: it has no row, makes no section live, and can't be named by `replace` or `earth-test`. A block behind an open switch is still joined to its old energizer, so a quote for a new one there gets the farm refused.
+For a block that has wire but no power, you can quote for a new energizer on the spot, beside any new runs to it. A plan may buy several energizers, along with other repairs, but never one that would be joined to another. Until it's bought, a new energizer isn't there: it has no row, makes no section live, and can't be named by `replace` or `earth-test`. A block behind an open switch is still joined to its old energizer, so a quote for a new one there gets the farm refused.
 
 ## A visit with readings
 Nobody can measure weeds in mS/km, so type a guess, and let a fault finder correct it. [examples/visit.readings](examples/visit.readings) has three lines to add to the farm:
@@ -105,6 +105,7 @@ These are proved for every farm, once its file has been read. They don't rule ou
 **Repairs**
 - A choice of repairs clears, rewires, closes, replaces or adds all that its repairs name, and changes nothing else. A rewired run gets the lowest ohms per km of the repairs that name it, whatever their order in the file.
 - A new energizer and its stake are added just when their repair is chosen. It counts as any other energizer does when a farm is refused, or a plan ruled out, for a join.
+- With a budget, the report has a warning just when all the quotes together, whatever they cost, would make a join.
 - The ranking has each repair that's within the budget once, with the figures from solving the farm with just that repair. They go by fewest paddocks lost, most restored, least shortfall and least cost. The list of those over the budget has all the others, and only those.
 - Every choice of repairs is tried if the budget allows no more than `--tries` of them. Otherwise the plan comes from a search.
 - When every choice is tried, the plan is within the budget, has no repair twice, makes no join, and loses no paddock that passes today.
@@ -118,7 +119,7 @@ The rest is only tested:
 - Which readings are refused, what each one scales, that its factor is the closest, and that the report is the one you'd get by typing the scaled figures in. They're compared on generated visits with a model that cuts each wire to see what it feeds, and types each scaled farm out afresh.
 - That a quoted energizer changes nothing in today's report, that nothing else is wired to its earth, and that once it's bought, every paddock gets what it would if the energizer and its stake were typed in. The two farms are compared on generated blocks, with the quotes in either order.
 - How good a search's plan is. It's compared with trying every choice on small farms, and with mending everything from the shed outwards on larger ones. On a tight budget, it sometimes falls a paddock or two short of that. It can miss by far more, even with money for every repair: [REVIEWS.md](REVIEWS.md) has a farm where it finds no plan, though one restores 40 paddocks.
-- That the warning is printed just when all the proposed runs would make a join, and the route that it or a refusal names.
+- Which of its two wordings the warning of a join has, and the energizers and the route that it or a refusal names.
 - That nothing is bought if it would restore no paddock.
 - Reading the file and the command line.
 - Putting all of the above into words and tables, such as printing "The best plan" only when every choice was tried, and "The best plan found" after a search. The proofs stop at the lists and figures that the report is made from.

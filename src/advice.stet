@@ -14,7 +14,10 @@ pub fn of(farm: Farm, today: [Finding], budget: Dollars, tries: Int) -> Text {
   // No budget and no plan leaves the warning out.
   claim if succeeds {
     result
-      == ranking(farm, today, budget) + warning(farm) + "\n" + recommendation(farm, today, budget, tries)
+      == ranking(farm, today, budget)
+        + warning(farm)
+        + "\n"
+        + recommendation(farm, today, budget, tries)
   }
 
   ranking(farm, today, budget) + warning(farm) + "\n" + recommendation(farm, today, budget, tries)
@@ -25,7 +28,11 @@ fn warning(farm: Farm) -> Text {
   claim result.is_empty() == repairs.are_safe(farm, repairs.everything(farm))
 
   join = repairs.join_by_all(farm) else return ""
-  "Warning: with every proposed run built, {join}.\n"
+  if repairs.join_by_runs(farm) is some(by_runs) {
+    return "Warning: with every proposed run built, {by_runs}.\n"
+  }
+
+  "Warning: with every proposed run built and every proposed energizer bought, {join}.\n"
 }
 
 fn dollars_text(amount: Money) -> Text { "${amount.text().with_commas()}" }

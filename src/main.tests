@@ -1102,10 +1102,19 @@ test "a quote for an energizer on another's wiring gets the farm refused" with s
 }
 
 test "a new energizer and another feed for its block aren't a choice together" {
-  other = each(
-    "run yards willows metres=900 ohms-per-km=35",
-    "energizer ford curve=500:8000 stake=30/90",
-    "energizer willows curve=500:8000 stake=30/90",
+  (other, join) = each(
+    (
+      "run yards willows metres=900 ohms-per-km=35",
+      "main and solar (proposed) are joined through run race, run other (proposed), run gully",
+    ),
+    (
+      "energizer ford curve=500:8000 stake=30/90",
+      "solar (proposed) and other (proposed) are joined at one post",
+    ),
+    (
+      "energizer willows curve=500:8000 stake=30/90",
+      "solar (proposed) and other (proposed) are joined through run gully",
+    ),
   )
 
   // The three choices are either of them, or neither.
@@ -1113,6 +1122,7 @@ test "a new energizer and another feed for its block aren't a choice together" {
   expect report.contains("""
        1  solar   $850.00         1      0          0 V
        2  other   $900.00         1      0          0 V
+    Warning: with every proposed run built and every proposed energizer bought, energizers {join}.
 
     The best plan within $2,000.00:
       solar  $850.00

@@ -117,7 +117,7 @@ test "no plan makes a join, and the best is the best of the sets that don't" (
   farm = farm_file.parse(farm_text([]) + offers_text(quotes))
   repairs.check_wiring(farm)
   runs = quotes.filter(quote => quote.work is :run(_, _))
-  expect (repairs.join_by_all(farm) is not none) == makes_a_join(runs)
+  expect (repairs.join_by_runs(farm) is not none) == makes_a_join(runs)
 
   safe =
     subsets(quotes).filter(set => set.sum(quote => quote.cost) <= budget and not makes_a_join(set))

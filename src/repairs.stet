@@ -159,9 +159,17 @@ pub fn check_wiring(farm: Farm) {
   }
 }
 
+// The join that all the repairs would make together, whatever they cost.
+pub fn join_by_all(farm: Farm) -> wiring.Refusal? {
+  claim (result is none) == are_safe(farm, everything(farm))
+
+  wiring.check(apply(farm, everything(farm))) catch refusal { return refusal }
+  none
+}
+
 // The join that all the proposed runs would make together, whatever they cost, between today's
 // energizers.
-pub fn join_by_all(farm: Farm) -> wiring.Refusal? {
+pub fn join_by_runs(farm: Farm) -> wiring.Refusal? {
   claim (result is none) == wiring.keeps_apart(links_after(farm, everything(farm)), farm.energizers)
 
   runs = everything(farm).filter(repair => farm.repairs[repair].change is :run(_))
