@@ -1174,3 +1174,31 @@ test "the warning counts two energizers for one block, and names them in the fil
     ".\nWarning: with every proposed run built and every proposed energizer bought, energizers {join}.\n\n"
   )
 }
+
+test "a character that can't be seen doesn't hide a join" with scenarios {
+  with_tool(() => {
+    link = "run link trig yards metres=100 ohms-per-km=35"
+    expect run_command("-", input: dead_gully + link).stderr.contains("main and solar are joined")
+
+    (char, code) =
+      each(("\u{ad}", "00AD"), ("\u{200b}", "200B"), ("\u{2060}", "2060"), ("\u{feff}", "FEFF"))
+    expect run_command("-", input: dead_gully + link.replace("yards", "ya{char}rds"))
+      == refused("line 13: there's an invisible character in it, U+{code}")
+  })
+}
+
+test "macrons, a byte-order mark at the start, and anything in a comment are still fine"
+    with scenarios {
+  with_tool(() => {
+    creek = "run creek yards tōtara metres=600 ohms-per-km=35"
+    paddock = "\npaddock tōtara creek\n"
+    plain = run_command("-", input: dead_gully + creek + paddock)
+    expect plain.exit_code == 0 and plain.stdout.contains("creek at tōtara")
+
+    write_file(
+      "farm",
+      "\u{feff}{dead_gully}{creek}  # pasted: creek\u{ad}side\u{200b} wire{paddock}",
+    )
+    expect run_command("farm") == plain
+  })
+}

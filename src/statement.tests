@@ -43,3 +43,59 @@ test "a file reads the same however each of its lines ends" {
   expect split("run a{comment}{first}  {second}cow ohms=1{comment}{first}stake b{second}")
     == split("run a\n\ncow ohms=1\nstake b\n")
 }
+
+test "an invisible character is refused wherever it is, except in a comment" {
+  // These are the ends of the ranges of Unicode's Default_Ignorable_Code_Point.
+  code: u32 = each(
+    0xad,
+    0x34f,
+    0x61c,
+    0x115f,
+    0x1160,
+    0x17b4,
+    0x17b5,
+    0x180b,
+    0x180f,
+    0x200b,
+    0x200f,
+    0x202a,
+    0x202e,
+    0x2060,
+    0x206f,
+    0x3164,
+    0xfe00,
+    0xfe0f,
+    0xfeff,
+    0xffa0,
+    0xfff0,
+    0xfff8,
+    0x1bca0,
+    0x1bca3,
+    0x1d173,
+    0x1d17a,
+    0xe0000,
+    0xe0fff,
+  )
+
+  char = Char.of(code) else panic("it's a character")
+  line = "run  race a=1 # a note"
+  for at in 0..=line.size {
+    text = "cow\n{line[..at]}{char}{line[at..]}"
+    if line[..at].has('#') {
+      expect split(text) == split("cow\n{line}")
+    } else {
+      expect split(text) fails Mistake { line: some(2), .. }
+    }
+  }
+}
+
+test "only the very first character may be a byte-order mark" {
+  expect split("\u{feff}run") == split("run")
+  expect split(
+    each("\u{feff}\u{feff}run", " \u{feff}run", "\u{feff}\u{feff}# A farm")
+  ) fails on_line(1, "there's an invisible character in it, U+FEFF")
+}
+
+test "an accent that's typed after its letter isn't invisible" {
+  expect only("to\u{304}tara").has_words()
+}
