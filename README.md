@@ -28,6 +28,8 @@ It exits with 0 after a report, even if paddocks fail, with 1 if it refuses the 
 ## The farm file
 Each line is one thing, in any order, and `#` starts a comment. Wires meet at posts, which you make by naming them. A pair such as `50/250` is for wet and then dry ground. [examples/dairy.farm](examples/dairy.farm) is a whole farm.
 
+A line is refused if it has an invisible character outside its comment, such as a pasted soft hyphen or zero-width space. That means any that Unicode calls default ignorable, apart from a byte-order mark at the very start of the file.
+
 | Line | Meaning |
 |-|-|
 | `target 3000` | The volts that a cow has to feel. |
@@ -86,7 +88,7 @@ To find a factor, it solves the part of the fence that the reading scales about 
 Each choice of repairs is judged by solving the farm again. A set that would make a join isn't a choice. If the budget allows no more than `--tries` choices, it tries them all, and prints "The best plan". Otherwise it searches, both up from no repairs and down from all of them, prints "The best plan found", and warns that there may be a better one. By default that's about 60,000 choices on a farm of 100 runs, and takes up to ten seconds or so. A search always finishes a pass over the repairs, so with a thousand on offer it takes minutes.
 
 ## What's proved, and what's tested
-These are proved for every farm, once its file has been read. They don't rule out a crash. They're about the farm as it's typed: a misspelt post is another post, so it can hide a join.
+These are proved for every farm, once its file has been read. They don't rule out a crash. They're about the farm as it's typed: a visibly misspelt post is another post, so it can hide a join.
 
 **Wiring**
 - A farm is refused if it has a join today, or if any one repair would make one by itself. A join is any chain of runs or switches, open or closed, between two energizers, or between one energizer's two terminals. The command then exits with 1, and writes no report.

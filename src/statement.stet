@@ -16,7 +16,9 @@ pub type Statement { pub readonly line: Int, words: Deque<Text>, settings: Map<T
 // Leaves out blank lines, and comments, which go from a # to the end of the line.
 pub fn split(text: Str) -> List<Statement> {
   var statements = List<Statement>()
-  for index, line in with_line_feeds(text.trim_prefix("\u{feff}")).lines() {
+
+  // `lines` drops a byte-order mark at the very start.
+  for index, line in with_line_feeds(text).lines() {
     var statement = Statement { line: index + 1, words: Deque(), settings: Map() }
     for word in unicode.words(line.cut('#').0) { statement.add(word) }
     if statement.has_words() or not statement.settings.is_empty() { statements.push(statement) }
@@ -35,8 +37,14 @@ fn with_line_feeds(take text: Text) -> Text {
 }
 
 fn Statement.add(edit self, word: Str) {
-  if word.char_list().any(char => char.is_unsafe_to_print()) {
+  chars = word.char_list()
+  if chars.any(char => char.is_unsafe_to_print()) {
     fail @mistake("there's a control character in it")
+  }
+
+  // It would make two names differ that look the same.
+  if chars.first_where(unicode.is_default_ignorable) is some(char) {
+    fail @mistake("there's an invisible character in it, U+{Int(char).hex(4).upper_ascii()}")
   }
 
   match word.cut('=') {
