@@ -4,6 +4,7 @@
 // switch to a swamp can drag a whole block down, and make the best feed look like the worst. But
 // clearing a live wire never lowers a voltage. So it clears them all, and only weighs the other
 // repairs, which are its options.
+import parallel
 import ./choices
 import ./farm { Change, Dollars, Farm }
 import ./joins { Link }
@@ -12,6 +13,7 @@ import ./repairs
 import ./supply { Supply }
 import ./survey { Finding }
 import ./trial { Trial }
+import ./wiring
 
 // `tries` is how many it took.
 pub data Ideal { best: Trial, tries: Int }
@@ -70,9 +72,18 @@ fn Climber.try_all(
   budget: Dollars,
   limit: Int,
 ) -> Trial? {
+  proved require wiring.is_safe(@farm)
+  claim if is_sound(old @farm, settled) {
+    succeeds and if result is some(best) { is_sound(@farm, best.chosen) }
+  }
+
+  claim identical(@farm, old @farm)
+
   on_offer = Farm { ..@farm, repairs: options.map(repair => @farm.repairs[repair]) }
   sets = try choices.all(on_offer, budget, limit)
-  @best_of(sets.map(set => fit_in(@farm, settled, set.map(i => options[i]))))
+  @tries += sets.size
+  candidates = sets.map(set => fit_in(@farm, settled, set.map(i => options[i])))
+  trial.of_each(@farm, @today, candidates).min_by(tried => (merit(tried), tried.cost.units))
 }
 
 // Climbs from the fence as it's wired today, so a swamp is only ever let in on its merits.
@@ -80,6 +91,9 @@ fn Climber.try_all(
 // A climb stops short where a move only pays after others, as a better feed may once a swamp is
 // shut off again. So it then forces each change of wiring in turn, and climbs on from there.
 fn Climber.search(edit self, settled: [Size], options: [Size], tries: Int) -> Trial {
+  claim if is_sound(old @farm, settled) { succeeds and is_sound(@farm, result.chosen) }
+  claim identical(@farm, old @farm)
+
   before = @tries
   singles: List<List<Size>> = options.map(repair => [repair])
   all_moves = singles + moves.routes(@farm, options)
@@ -91,8 +105,7 @@ fn Climber.search(edit self, settled: [Size], options: [Size], tries: Int) -> Tr
   while turn - last_gain < forced_moves.size and best.shortfall > 0 and @tries - before < tries {
     move = forced_moves[turn % forced_moves.size]
     turn += 1
-    forced = @best_of(moves.make(@farm, best.chosen, move)) else panic("a move leads somewhere")
-    next = @climb(forced, all_moves, held: move)
+    next = @climb(step(@farm, @today, best, move), all_moves, held: move)
     if merit(next) < merit(best) {
       best = @climb(next, all_moves)
       last_gain = turn
@@ -109,40 +122,38 @@ fn is_wiring(change: Change) -> Bool {
 
 // Makes moves until none does any good, but leaves the `held` repairs as they are.
 fn Climber.climb(edit self, take from: Trial, all_moves: [List<Size>], held: [Size] = []) -> Trial {
-  loop {
-    var made = List<Size>(), candidates = List<List<Size>>()
-    for i, move in all_moves {
-      for chosen in make_around(@farm, from.chosen, move, held) {
-        made.push(i)
-        candidates.push(chosen)
-      }
-    }
+  claim if is_sound(old @farm, (old from).chosen) { succeeds and is_sound(@farm, result.chosen) }
+  claim identical(@farm, old @farm)
 
-    merits = @try_each(candidates).map(merit)
-    gains =
-      List.filled_by(merits.size, i => (merits[i], made[i])).filter(gain => gain.0 < merit(from))
+  loop {
+    invariant if is_sound(@farm, (old from).chosen) { is_sound(@farm, from.chosen) }
+
+    merits = parallel.map(all_moves, move => merit(step(@farm, @today, from, move, held)))
+    gains = List.filled_by(merits.size, i => (merits[i], i)).filter(gain => gain.0 < merit(from))
+    @tries += all_moves.size + gains.size
     if gains.is_empty() { return from }
 
     // The best move goes first. Each of the others is tried again, and made if it still helps.
     for (_, i) in gains.sorted() {
-      next = @best_of(make_around(@farm, from.chosen, all_moves[i], held)) else continue
+      invariant if is_sound(@farm, (old from).chosen) { is_sound(@farm, from.chosen) }
+
+      next = step(@farm, @today, from, all_moves[i], held)
       if merit(next) < merit(from) { from = next }
     }
   }
 }
 
-fn make_around(farm: Farm, from: [Size], move: [Size], held: [Size]) -> List<List<Size>> {
-  moves.make(farm, from, move)
-    .filter(chosen => held.all(repair => chosen.has(repair) == from.has(repair)))
+// Where a move leads, for better or worse. It isn't made if it would disturb what's `held`.
+fn step(farm: Farm, today: [Finding], from: Trial, move: [Size], held: [Size] = []) -> Trial {
+  claim if is_sound(farm, from.chosen) { succeeds and is_sound(farm, result.chosen) }
+
+  candidates = moves.make(farm, from.chosen, move)
+    .filter(chosen => held.all(repair => chosen.has(repair) == from.chosen.has(repair)))
+  trial.of_each(farm, today, candidates).min_by(merit) else from
 }
 
-fn Climber.best_of(edit self, candidates: [List<Size>]) -> Trial? {
-  @try_each(candidates).min_by(tried => (merit(tried), tried.cost.units))
-}
-
-fn Climber.try_each(edit self, candidates: [List<Size>]) -> List<Trial> {
-  @tries += candidates.size
-  trial.of_each(@farm, @today, candidates)
+spec fn is_sound(farm: Farm, chosen: [Size]) -> Bool {
+  repairs.stays_safe(farm) and repairs.are_safe(farm, chosen)
 }
 
 // The lowest is the best. No plan may lose a paddock, however many it would restore.

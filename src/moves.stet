@@ -23,16 +23,19 @@ pub fn fit_in(farm: Farm, taken: [Size], offered: [Size]) -> List<Size> {
 
 // Where a move leads. If its repairs are all chosen already, it gives them up.
 pub fn make(farm: Farm, from: [Size], move: [Size]) -> List<List<Size>> {
-  claim if repairs.are_safe(farm, []) {
+  claim if repairs.are_safe(farm, from) and repairs.are_safe(farm, []) {
     every chosen in result { repairs.are_safe(farm, chosen) }
   }
 
   rest = from.filter(repair => not move.has(repair))
-  if move.all(repair => from.has(repair)) { return [fit_in(farm, [], rest)] }
+  proof repairs.fewer_are_safe(farm, rest, from)
+  if move.all(repair => from.has(repair)) { return [rest] }
 
-  // It's the last feed of a join that gives way, so they're offered in both orders.
   taken = fit_in(farm, [], move)
   forward = fit_in(farm, taken, rest)
+  if forward.size == taken.size + rest.size { return [forward] }
+
+  // It's the last feed of a join that gives way, so they're offered in both orders.
   backward = fit_in(farm, taken, rest.reversed())
   if forward == backward { [forward] } else { [forward, backward] }
 }
