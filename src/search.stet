@@ -67,7 +67,7 @@ fn Search.pare_down(edit self, take from: Trial) {
 
   @consider(from)
   while not from.chosen.is_empty() {
-    invariant if repairs.stays_safe(@farm) { repairs.are_safe(@farm, from.chosen) }
+    invariant if repairs.are_safe(@farm, (old from).chosen) { repairs.are_safe(@farm, from.chosen) }
 
     fewer = from.chosen.map(repair => without(@farm, from.chosen, repair))
     losses = trial.of_each(@farm, @today, fewer).map(next => loss(@farm, @budget, from, next))
