@@ -74,9 +74,32 @@ grep -q '^Total  *\$1,000.00' out
     print "repair main" i, "cost=" i, "run p0 a" i, wire
   } }'
 } | "$PROGRAM" - --budget 9000 --tries 10000 > out
-test "$(grep -c '^Warning' out)" = 0
+test "$(grep -c '^Warning' out)" = 1
+grep -q 'energizer bought, energizers main and solar1 (proposed) are joined through run main1 ' out
 grep -q '^It restores 100 paddocks' out
 grep -q '^Total  *\$3,800.00' out
+
+# Each of 10 weedy blocks has quotes for a run from the shed, a dearer but useless energizer, and the
+# switch to a swamp, which would drag every block down. The runs and the 200 sprays restore them all.
+{
+  header
+  awk 'BEGIN { for (b = 1; b <= 10; b++) {
+    print "repair feed" b, "cost=600 run p0 b" b "-0 metres=500 ohms-per-km=35"
+    print "repair solar" b, "cost=900 energizer b" b "-0 curve=500:2000 stake=30/90"
+    print "switch gate" b, "b" b "-1", "s" b, "open"
+    print "run swamp" b, "s" b, "t" b, "metres=1500 ohms-per-km=35 weeds=30/5"
+    print "paddock swamp" b, "swamp" b
+    print "repair gate" b, "cost=25 close gate" b
+    for (i = 1; i <= 20; i++) {
+      run = "r" b "-" i
+      print "run", run, "b" b "-" i - 1, "b" b "-" i, "metres=300 ohms-per-km=35 weeds=40/8"
+      print "paddock", run, run
+      print "repair spray-" run, "cost=100 clear", run
+    }
+  } }'
+} | "$PROGRAM" - --budget 40000 > out
+grep -q '^It restores 200 paddocks' out
+grep -q '^Total  *\$26,000.00' out
 
 # Each of 100,000 runs in a line is read, and leaks three times what was typed. There's next to no
 # resistance, so the fence is 333 ohms, and loses 3,000 V at an earth of just over twice 100.
