@@ -85,7 +85,23 @@ To find a run's weakest spot, it first finds where a cow would load the energize
 
 To find a factor, it solves the part of the fence that the reading scales about twenty times, halving the range each time.
 
-Each choice of repairs is judged by solving the farm again. A set that would make a join isn't a choice. If the budget allows no more than `--tries` choices, it tries them all, and prints "The best plan". Otherwise it searches, both up from no repairs and down from all of them, prints "The best plan found", and warns that there may be a better one. By default that's about 60,000 choices on a farm of 100 runs, and takes up to ten seconds or so. A search always finishes a pass over the repairs, so with a thousand on offer it takes minutes.
+Each choice of repairs is judged by solving the farm again. A set that would make a join isn't a choice. If the budget allows no more than `--tries` choices, it tries them all, and prints "The best plan". Otherwise it searches, prints "The best plan found", and warns that there may be a better one. By default that's about 60,000 choices on a farm of 100 runs, and takes up to ten seconds or so. A search always finishes a pass over the repairs, so with a thousand on offer it takes minutes.
+
+A search goes both up from no repairs, and down from those that would be best with money for everything. To find those, it takes all the quoted clearing of live wire as done, since that never lowers a voltage, and weighs the feeds, replacements, switches and other repairs together. It tries every set of them if that fits in about a quarter of the tries. Otherwise it changes them one or a few at a time, until nothing helps or those tries run out.
+
+### How far a search falls short
+This was measured on drawn farms with weedy blocks, rival feeds and replacements, and swamps behind switches.
+
+**With money for every repair,** the plan was compared with the one for the same farm with all its spraying in one quote, where nearly always every choice can be tried. Even with `--tries 1`, it restored as many on 1,921 of 1,925 farms, which had from 1 to 12 blocks. With the default `--tries`, it did on the other four too.
+
+**On a tight budget,** it can still miss a whole block. Here it had the default `--tries`, and exactly the price of the best plan that was known, so the true gap may be wider:
+
+| Blocks of 12 to 30 paddocks | Farms | Fell short | By | Worst |
+|-|-|-|-|-|
+| 1 or 2 | 109 | 11 | 1 to 21 paddocks, typically 5 | 1 restored, where 22 could be |
+| 4 to 6 | 44 | 9 | 2 to 10 paddocks, typically 4 | 57 restored, where 67 could be |
+
+On two of those it found no plan at all. So if a block is left dead, try a larger budget as well, to see what it would take.
 
 ## What's proved, and what's tested
 These are proved for every farm, once its file has been read. They don't rule out a crash. They're about the farm as it's typed: a visibly misspelt post is another post, so it can hide a join.
@@ -120,8 +136,8 @@ The rest is only tested:
 - Finding a run's weakest spot, which is compared with a walk along thousands of generated runs, on energizer curves of any steepness. It's a scan, so it isn't exact. The worst that a hunt for bad cases found was about 1 V too high, on a weedy run of over 4,000 ohms.
 - Which readings are refused, what each one scales, that its factor is the closest, and that the report is the one you'd get by typing the scaled figures in. They're compared on generated visits with a model that cuts each wire to see what it feeds, and types each scaled farm out afresh.
 - That a quoted energizer changes nothing in today's report, that nothing else is wired to its earth, and that once it's bought, every paddock gets what it would if the energizer and its stake were typed in. The two farms are compared on generated blocks, with the quotes in either order.
-- How good a search's plan is. It's compared with trying every choice on small farms, and with mending everything from the shed outwards on larger ones. On a tight budget, it sometimes falls a paddock or two short of that. It can miss by far more, even with money for every repair: [REVIEWS.md](REVIEWS.md) has a farm where it finds no plan, though one restores 40 paddocks.
+- How good a search's plan is, and so that a rival quote costs no block. It's compared with trying every choice on small farms, and with mending everything from the shed outwards on larger ones. With money for every repair, it's compared on generated farms with the most that any choice of their quotes restores.
 - Which of its two wordings the warning of a join has, and the energizers and the route that it or a refusal names.
 - That nothing is bought if it would restore no paddock.
-- Reading the file and the command line.
+- Reading the file and the command line, which includes refusing invisible characters.
 - Putting all of the above into words and tables, such as printing "The best plan" only when every choice was tried, and "The best plan found" after a search. The proofs stop at the lists and figures that the report is made from.

@@ -11,7 +11,7 @@ import ./trial
 pub fn of(farm: Farm, today: [Finding], budget: Dollars, tries: Int) -> Text {
   claim if repairs.stays_safe(farm) { succeeds }
 
-  // No budget and no plan leaves the warning out.
+  // The warning is always part of it, whatever the budget and the plan.
   claim if succeeds {
     result
       == ranking(farm, today, budget)
