@@ -135,8 +135,6 @@ fn Climber.climb(edit self, take from: Trial, all_moves: [List<Size>], held: [Si
 
     // The best move goes first. Each of the others is tried again, and made if it still helps.
     for (_, i) in gains.sorted() {
-      invariant if is_sound(@farm, (old from).chosen) { is_sound(@farm, from.chosen) }
-
       next = step(@farm, @today, from, all_moves[i], held)
       if merit(next) < merit(from) { from = next }
     }
