@@ -3,7 +3,7 @@ import server/scenarios { CommandResult, run_command, write_file }
 
 const dairy: [u8] = embed "../examples/dairy.farm"
 
-fn with_tool(scene: fn()) { scenarios.run(main, autostart: false, files: [], scene) }
+pub fn with_tool(scene: fn()) { scenarios.run(main, autostart: false, files: [], scene) }
 
 // The energizer is 9,000 V behind 100 ohms, so the figures below can be worked by hand.
 const small_farm = """
@@ -71,7 +71,7 @@ test "a paddock on an earth wire is told so" with scenarios {
   })
 }
 
-fn refused(message: Str) -> CommandResult {
+pub fn refused(message: Str) -> CommandResult {
   CommandResult { exit_code: 1, stderr: "fence: refused: {message}\n" }
 }
 
