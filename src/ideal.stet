@@ -83,7 +83,8 @@ fn Climber.try_all(
   sets = try choices.all(on_offer, budget, limit)
   @tries += sets.size
   candidates = sets.map(set => fit_in(@farm, settled, set.map(i => options[i])))
-  trial.of_each(@farm, @today, candidates).min_by(tried => (merit(tried), tried.cost.units))
+  trial.of_each(@farm, @today, candidates)
+    .min_by(tried => (tried.order_as_fence(), tried.cost.units))
 }
 
 // Climbs from the fence as it's wired today, so a swamp is only ever let in on its merits.
@@ -106,7 +107,7 @@ fn Climber.search(edit self, settled: [Size], options: [Size], tries: Int) -> Tr
     move = forced_moves[turn % forced_moves.size]
     turn += 1
     next = @climb(step(@farm, @today, best, move), all_moves, held: move)
-    if merit(next) < merit(best) {
+    if next.order_as_fence() < best.order_as_fence() {
       best = @climb(next, all_moves)
       last_gain = turn
     }
@@ -128,15 +129,17 @@ fn Climber.climb(edit self, take from: Trial, all_moves: [List<Size>], held: [Si
   loop {
     invariant if is_sound(@farm, (old from).chosen) { is_sound(@farm, from.chosen) }
 
-    merits = parallel.map(all_moves, move => merit(step(@farm, @today, from, move, held)))
-    gains = List.filled_by(merits.size, i => (merits[i], i)).filter(gain => gain.0 < merit(from))
+    orders = parallel.map(all_moves, move => step(@farm, @today, from, move, held).order_as_fence())
+    gains = List
+      .filled_by(orders.size, i => (orders[i], i))
+      .filter(gain => gain.0 < from.order_as_fence())
     @tries += all_moves.size + gains.size
     if gains.is_empty() { return from }
 
     // The best move goes first. Each of the others is tried again, and made if it still helps.
     for (_, i) in gains.sorted() {
       next = step(@farm, @today, from, all_moves[i], held)
-      if merit(next) < merit(from) { from = next }
+      if next.order_as_fence() < from.order_as_fence() { from = next }
     }
   }
 }
@@ -147,12 +150,9 @@ fn step(farm: Farm, today: [Finding], from: Trial, move: [Size], held: [Size] = 
 
   candidates = moves.make(farm, from.chosen, move)
     .filter(chosen => held.all(repair => chosen.has(repair) == from.chosen.has(repair)))
-  trial.of_each(farm, today, candidates).min_by(merit) else from
+  trial.of_each(farm, today, candidates).min_by(tried => tried.order_as_fence()) else from
 }
 
 spec fn is_sound(farm: Farm, chosen: [Size]) -> Bool {
   repairs.stays_safe(farm) and repairs.are_safe(farm, chosen)
 }
-
-// The lowest is the best. No plan may lose a paddock, however many it would restore.
-fn merit(tried: Trial) -> (Int, Int, Int) { (tried.lost, -tried.restored, tried.shortfall) }

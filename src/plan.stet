@@ -96,5 +96,5 @@ fn best_of(farm: Farm, today: [Finding], budget: Dollars, candidates: [List<Size
   allowed = candidates.filter(chosen => choices.is_allowed(farm, budget, chosen))
   trials = trial.of_each(farm, today, allowed)
   harmless = trials.filter(tried => tried.lost == 0)
-  harmless.min_by(tried => tried.order()) else panic("some candidate loses no paddock")
+  harmless.min_by(tried => tried.order_as_plan()) else panic("some candidate loses no paddock")
 }

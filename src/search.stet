@@ -206,7 +206,7 @@ fn Search.consider(edit self, tried: Trial) {
 }
 
 fn Search.record(edit self, take tried: Trial) {
-  if tried.lost == 0 and tried.order() < @best.order() {
+  if tried.lost == 0 and tried.order_as_plan() < @best.order_as_plan() {
     @best = tried
     if tried.shortfall == 0 { @budget = tried.cost }
   }
@@ -230,7 +230,4 @@ fn band_of(cost: Money) -> Size {
   (F64(cost.units).log1p() / 1.1.ln()).floor().to_int() else panic("a cost isn't negative")
 }
 
-fn is_more_promising(a: Trial, b: Trial) -> Bool {
-  (a.lost - a.restored, a.shortfall, a.cost.units)
-    < (b.lost - b.restored, b.shortfall, b.cost.units)
-}
+fn is_more_promising(a: Trial, b: Trial) -> Bool { a.order_as_step() < b.order_as_step() }

@@ -14,6 +14,24 @@ pub data Trial {
   shortfall: Int,  // the volts that the failing paddocks would lack, added up
 }
 
+// Trials are put in three orders, since three different things are asked of them. In each order the
+// lowest is the best.
+
+// Which is the better buy? This is the owner's rule for a plan: the most restored, then the
+// cheapest, then the fewest repairs. A trial that loses a paddock has to be ruled out first.
+pub fn Trial.order_as_plan(self) -> (Int, Int, Int, Int) {
+  (-@restored, @cost.units, @chosen.size, @shortfall)
+}
+
+// Which is the better fence, whatever it costs? A lost paddock outweighs any number restored, since
+// no plan may lose one. Shortfall counts, so that a repair that only helps is still a gain.
+pub fn Trial.order_as_fence(self) -> (Int, Int, Int) { (@lost, -@restored, @shortfall) }
+
+// Which is the better one for a search to step on from? Here a lost paddock only cancels a restored
+// one, since a later step may win it back. Shortfall goes before cost, since it shows how near the
+// next paddock is to passing.
+pub fn Trial.order_as_step(self) -> (Int, Int, Int) { (@lost - @restored, @shortfall, @cost.units) }
+
 // `today` is the farm's own findings. Fails with a `wiring.Refusal` if the result isn't safe.
 pub fn of(farm: Farm, today: [Finding], chosen: [Size]) -> Trial {
   claim succeeds == repairs.are_safe(farm, chosen)
@@ -119,7 +137,7 @@ pub fn rank(farm: Farm, today: [Finding], budget: Dollars) -> List<Trial> {
     trials.count(alone => alone.chosen == [i]) == affordable.count(repair => repair == i)
   }
 
-  trials.sorted_by(trial => (trial.lost, -trial.restored, trial.shortfall, trial.cost.units))
+  trials.sorted_by(trial => (trial.order_as_fence(), trial.cost.units))
 }
 
 spec fn outranks(a: Trial, b: Trial) -> Bool {
@@ -127,9 +145,4 @@ spec fn outranks(a: Trial, b: Trial) -> Bool {
   if a.restored != b.restored { return a.restored > b.restored }
   if a.shortfall != b.shortfall { return a.shortfall < b.shortfall }
   a.cost < b.cost
-}
-
-// The lowest is the best buy: the most restored, then the cheapest, then the fewest repairs.
-pub fn Trial.order(self) -> (Int, Int, Int, Int) {
-  (-@restored, @cost.units, @chosen.size, @shortfall)
 }
