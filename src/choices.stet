@@ -30,10 +30,12 @@ pub fn is_allowed(farm: Farm, budget: Dollars, chosen: [Size]) -> Bool {
     offer = farm.repairs[repair]
     if offer.cost > left { return false }
     left -= offer.cost
+    if i > 0 and chosen[i - 1] >= repair { return false }
+
+    // Only a replacement has alternatives, so a long choice needn't be compared pair by pair.
+    if offer.change is not :replace(_, _) { continue }
     for j in 0..i {
-      if chosen[j] >= repair or are_alternatives(farm.repairs[chosen[j]].change, offer.change) {
-        return false
-      }
+      if are_alternatives(farm.repairs[chosen[j]].change, offer.change) { return false }
     }
   }
 

@@ -8,7 +8,7 @@
 // no step toward them looks promising. So it first seeds the bands from the other end, by making
 // the repairs that would be best with money for everything, and then giving them up.
 import ./choices
-import ./farm { Dollars, Farm, Money }
+import ./farm { Dollars, Farm, Money, Repair }
 import ./ideal
 import ./moves { no_limit }
 import ./repairs { is_feed }
@@ -119,13 +119,16 @@ fn best_fullest(farm: Farm, today: [Finding], budget: Dollars) -> Trial {
   others = best.chosen.filter(repair => not is_feed(farm.repairs[repair].change))
   feeds =
     choices.by_price(farm, budget).within.filter(repair => is_feed(farm.repairs[repair].change))
+
+  // A feed gives way to a join and never to a price, so the moves are made as if all were free.
+  unpriced = Farm { ..farm, repairs: farm.repairs.map(repair => Repair { ..repair, cost: 0 }) }
   for feed in feeds {
     if best.chosen.has(feed) { continue }
 
-    // It's the last feed of a join that gives way, so they're offered in both orders.
     built = feeds.filter(each => best.chosen.has(each))
-    for order in [built, built.reversed()] {
-      chosen = (copy others + buildable(farm, [feed] + order + copy feeds)).sorted()
+    unbuilt = feeds.filter(each => each != feed and not built.has(each))
+    for swapped in moves.make(unpriced, built, [feed]) {
+      chosen = (copy others + moves.fit_in(unpriced, swapped, unbuilt)).sorted()
       if not choices.is_allowed(farm, no_limit, chosen) { continue }
       next = trial.of(farm, today, chosen)
       if is_more_promising(next, best) { best = next }
@@ -133,16 +136,6 @@ fn best_fullest(farm: Farm, today: [Finding], budget: Dollars) -> Trial {
   }
 
   best
-}
-
-// Takes each of the feeds in turn, unless it would make a join with those already taken.
-fn buildable(farm: Farm, feeds: [Size]) -> List<Size> {
-  var taken = List<Size>()
-  for feed in feeds {
-    if not taken.has(feed) and repairs.can_make(farm, copy taken + [feed]) { taken.push(feed) }
-  }
-
-  taken
 }
 
 // How much a repair would be missed. One that the farm is better without is lowest. Then they go by
