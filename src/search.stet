@@ -5,13 +5,14 @@
 // the most promising of each. So one big purchase can't crowd out several small ones that do more.
 //
 // Some repairs only pay off together, as a switch does with clearing all the weeds behind it, and
-// no step toward them looks promising. So it first seeds the bands from the other end, by making
-// the repairs that would be best with money for everything, and then giving them up.
+// no step toward them looks promising. So it first seeds the bands from the other end, by starting
+// with a full choice and paring it down. There are two such starts, both in starts.stet. It always
+// pares down the ideal one. If there are tries to spare, it pares down the fullest too, which on a
+// tight budget may end somewhere better.
 import ./choices
-import ./farm { Dollars, Farm, Money, Repair }
-import ./ideal
-import ./moves { no_limit }
+import ./farm { Dollars, Farm, Money }
 import ./repairs { is_feed }
+import ./starts
 import ./supply
 import ./survey { Finding }
 import ./trial { Trial }
@@ -37,14 +38,14 @@ pub fn propose(farm: Farm, today: [Finding], budget: Dollars, tries: Int) -> Lis
   search.tried.add([])
   search.explore([])
 
-  start = ideal.find(farm, today, budget, max(tries / 4, 10 * farm.repairs.size))
+  start = starts.ideal(farm, today, budget, max(tries / 4, 10 * farm.repairs.size))
   search.pare_down(start.best)
   var left = tries - start.tries
 
   // On a tight budget, another start may end somewhere better, if there are tries to spare.
   paring = cuts * farm.repairs.size
   if left >= 2 * paring {
-    search.pare_down(best_fullest(farm, today, budget))
+    search.pare_down(starts.fullest(farm, today, budget))
     left -= paring
   }
 
@@ -100,42 +101,6 @@ fn without(farm: Farm, chosen: [Size], repair: Size) -> List<Size> {
   rest.filter(
     each => repairs.sites(farm, farm.repairs[each].change).any(post => supplies[post] is not :dead)
   )
-}
-
-// Every repair that the budget would cover by itself, with the dearest of any that clash.
-fn fullest(farm: Farm, budget: Dollars) -> List<Size> {
-  claim if repairs.stays_safe(farm) { repairs.are_safe(farm, result) }
-
-  affordable = choices.by_price(farm, budget).within
-  moves.fit_in(farm, [], affordable.sorted_by(each => -farm.repairs[each].cost.units))
-}
-
-// Where the feeds can't all be built, the dearest needn't be the ones that work. So each that
-// was left out is tried in place of those that it would make a join with.
-fn best_fullest(farm: Farm, today: [Finding], budget: Dollars) -> Trial {
-  claim if repairs.stays_safe(farm) { succeeds and repairs.are_safe(farm, result.chosen) }
-
-  var best = trial.of(farm, today, fullest(farm, budget))
-  others = best.chosen.filter(repair => not is_feed(farm.repairs[repair].change))
-  feeds =
-    choices.by_price(farm, budget).within.filter(repair => is_feed(farm.repairs[repair].change))
-
-  // A feed gives way to a join and never to a price, so the moves are made as if all were free.
-  unpriced = Farm { ..farm, repairs: farm.repairs.map(repair => Repair { ..repair, cost: 0 }) }
-  for feed in feeds {
-    if best.chosen.has(feed) { continue }
-
-    built = feeds.filter(each => best.chosen.has(each))
-    unbuilt = feeds.filter(each => each != feed and not built.has(each))
-    for swapped in moves.make(unpriced, built, [feed]) {
-      chosen = (copy others + moves.fit_in(unpriced, swapped, unbuilt)).sorted()
-      if not choices.is_allowed(farm, no_limit, chosen) { continue }
-      next = trial.of(farm, today, chosen)
-      if is_more_promising(next, best) { best = next }
-    }
-  }
-
-  best
 }
 
 // How much a repair would be missed. One that the farm is better without is lowest. Then they go by

@@ -136,41 +136,6 @@ test "it restores as many as mending everything from the shed outwards, for the 
   expect plan.pick(farm, by_hand.cost, 2000).best.restored >= by_hand.restored
 }
 
-test "it starts paring down from all that's affordable, with the dearest of any alternatives" {
-  farm = farm_file.parse("""
-    target 3000
-    cow ohms=500 footing=0/0
-    energizer main shed earth curve=500:7500
-    repair big cost=200 replace main curve=500:8000
-    repair stake cost=250 stake earth ohms=30/90
-    repair bigger cost=300 replace main curve=500:9000
-    repair gold cost=90000000000000000 stake earth ohms=30/90
-    repair more-gold cost=90000000000000000 stake earth ohms=30/90
-    """)
-
-  expect fullest(farm, 299.99) == [0, 1] and fullest(farm, 300) == [1, 2]
-
-  // Costs that are too large to add up aren't both in it.
-  expect fullest(farm, 90000000000000000) == [1, 2, 3]
-}
-
-test "a feed is only tried in place of those that it would make a join with" {
-  farm = farm_file.parse("""
-    target 3000
-    cow ohms=500 footing=0/0
-    energizer main shed earth curve=500:7500
-    stake earth ohms=30/90
-    run spare barn barn metres=10 ohms-per-km=35
-    run gully ford willows metres=100 ohms-per-km=35
-    paddock gully gully
-    repair to-barn cost=90000000000000000 run shed barn metres=100 ohms-per-km=35
-    repair to-gully cost=80000000000000000 run shed ford metres=100 ohms-per-km=35
-    """)
-
-  // The two costs are too large to add up, and that's no reason for the first to give way.
-  expect best_fullest(farm, survey.of(farm).findings, 90000000000000000).chosen == [0]
-}
-
 test "what does harm is given up first, then what's idle, and what holds today's stock last" {
   farm = random_farm(0)
   usual = Trial { chosen: [], cost: 500, restored: 5, lost: 1, shortfall: 900 }

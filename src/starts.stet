@@ -1,12 +1,8 @@
-// Looks for the repairs that would restore the most paddocks if there were money for all of them.
-//
-// That isn't simply every repair. Rival feeds and replacements can't all be bought, and closing the
-// switch to a swamp can drag a whole block down, and make the best feed look like the worst. But
-// clearing a live wire never lowers a voltage. So it clears them all, and only weighs the other
-// repairs, which are its options.
+// The two full choices of repairs that a search pares down from. `fullest` has as many repairs as
+// can go together, and `ideal` is the best fence that money could buy.
 import parallel
 import ./choices
-import ./farm { Change, Dollars, Farm }
+import ./farm { Change, Dollars, Farm, Repair }
 import ./joins { Link }
 import ./moves { fit_in }
 import ./repairs
@@ -15,14 +11,58 @@ import ./survey { Finding }
 import ./trial { Trial }
 import ./wiring
 
+// Takes all that's affordable, whether or not it helps. Where the feeds can't all be built, the
+// dearest needn't be the ones that work. So each that was left out is tried in place of those that
+// it would make a join with.
+pub fn fullest(farm: Farm, today: [Finding], budget: Dollars) -> Trial {
+  claim if repairs.stays_safe(farm) { succeeds and repairs.are_safe(farm, result.chosen) }
+
+  var best = trial.of(farm, today, all_affordable(farm, budget))
+  others = best.chosen.filter(repair => not repairs.is_feed(farm.repairs[repair].change))
+  feeds = choices.by_price(farm, budget).within
+    .filter(repair => repairs.is_feed(farm.repairs[repair].change))
+
+  // A feed gives way to a join and never to a price, so the moves are made as if all were free.
+  unpriced = Farm { ..farm, repairs: farm.repairs.map(repair => Repair { ..repair, cost: 0 }) }
+  for feed in feeds {
+    if best.chosen.has(feed) { continue }
+
+    built = feeds.filter(each => best.chosen.has(each))
+    unbuilt = feeds.filter(each => each != feed and not built.has(each))
+    for swapped in moves.make(unpriced, built, [feed]) {
+      chosen = (copy others + fit_in(unpriced, swapped, unbuilt)).sorted()
+      if not choices.is_allowed(farm, moves.no_limit, chosen) { continue }
+      next = trial.of(farm, today, chosen)
+      if next.order_as_step() < best.order_as_step() { best = next }
+    }
+  }
+
+  best
+}
+
+// Every repair that the budget would cover by itself, with the dearest of any that clash.
+fn all_affordable(farm: Farm, budget: Dollars) -> List<Size> {
+  claim if repairs.stays_safe(farm) { repairs.are_safe(farm, result) }
+
+  affordable = choices.by_price(farm, budget).within
+  fit_in(farm, [], affordable.sorted_by(each => -farm.repairs[each].cost.units))
+}
+
 // `tries` is how many it took.
 pub data Ideal { best: Trial, tries: Int }
 
 type Climber { farm: read Farm, today: [Finding], tries: Int = 0 }
 
+// Looks for the repairs that would restore the most paddocks if there were money for all of them.
+//
+// That isn't simply every repair. Rival feeds and replacements can't all be bought, and closing the
+// switch to a swamp can drag a whole block down, and make the best feed look like the worst. But
+// clearing a live wire never lowers a voltage. So it clears them all, and only weighs the other
+// repairs, which are its options.
+//
 // It leaves out any repair that's over the budget by itself. It always finishes a climb, so it may
 // go over `tries`.
-pub fn find(farm: Farm, today: [Finding], budget: Dollars, tries: Int) -> Ideal {
+pub fn ideal(farm: Farm, today: [Finding], budget: Dollars, tries: Int) -> Ideal {
   claim if repairs.stays_safe(farm) { succeeds and repairs.are_safe(farm, result.best.chosen) }
 
   supplies = supply.trace(farm)

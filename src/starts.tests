@@ -15,11 +15,11 @@ const stony = """
 // With no tries it has to climb, and with a thousand it tries every set.
 fn names_found(text: Str) -> Text {
   farm = farm_file.parse(text)
-  found = find(farm, survey.of(farm).findings, 1000, each(0, 1000))
+  found = ideal(farm, survey.of(farm).findings, 1000, each(0, 1000))
   found.best.chosen.map(repair => farm.repairs[repair].name).join(" ")
 }
 
-test "it passes over a feed that would restore more, but lose a paddock" {
+test "the ideal start passes over a feed that would restore more, but lose a paddock" {
   quotes = """
     run creek bridge ford metres=100 ohms-per-km=35 weeds=20/20
     paddock east creek
@@ -31,7 +31,7 @@ test "it passes over a feed that would restore more, but lose a paddock" {
   expect names_found(stony + quotes) == "solar"
 }
 
-test "it leaves out quotes that do harm, such as clearing an earth wire" {
+test "the ideal start leaves out quotes that do harm, such as clearing an earth wire" {
   quotes = """
     run lead earth peg metres=1000 ohms-per-km=1 weeds=50/50
     paddock dry race footing=850/850
@@ -64,4 +64,39 @@ test "options are on one fence if a switch, an energizer or a quote could connec
   expect by_fence(farm, [0, 1, 2, 3]).values() == [[0, 1], [2], [3]]
   expect by_fence(farm, [0, 1, 2, 3, 4]).values() == [[0, 1, 2, 4], [3]]
   expect by_fence(farm, [0, 1, 2, 3, 5]).values() == [[0, 1], [2, 3, 5]]
+}
+
+test "the fullest start begins with all that's affordable, with the dearest of any alternatives" {
+  farm = farm_file.parse("""
+    target 3000
+    cow ohms=500 footing=0/0
+    energizer main shed earth curve=500:7500
+    repair big cost=200 replace main curve=500:8000
+    repair stake cost=250 stake earth ohms=30/90
+    repair bigger cost=300 replace main curve=500:9000
+    repair gold cost=90000000000000000 stake earth ohms=30/90
+    repair more-gold cost=90000000000000000 stake earth ohms=30/90
+    """)
+
+  expect all_affordable(farm, 299.99) == [0, 1] and all_affordable(farm, 300) == [1, 2]
+
+  // Costs that are too large to add up aren't both in it.
+  expect all_affordable(farm, 90000000000000000) == [1, 2, 3]
+}
+
+test "a feed is only tried in place of those that it would make a join with" {
+  farm = farm_file.parse("""
+    target 3000
+    cow ohms=500 footing=0/0
+    energizer main shed earth curve=500:7500
+    stake earth ohms=30/90
+    run spare barn barn metres=10 ohms-per-km=35
+    run gully ford willows metres=100 ohms-per-km=35
+    paddock gully gully
+    repair to-barn cost=90000000000000000 run shed barn metres=100 ohms-per-km=35
+    repair to-gully cost=80000000000000000 run shed ford metres=100 ohms-per-km=35
+    """)
+
+  // The two costs are too large to add up, and that's no reason for the first to give way.
+  expect fullest(farm, survey.of(farm).findings, 90000000000000000).chosen == [0]
 }
