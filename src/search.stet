@@ -20,6 +20,13 @@ import ./trial { Trial }
 // A long list is pared by one part in this many, which takes about as many tries for each repair.
 const cuts = 50
 
+// The ideal start may take one try in this many, which leaves most of them for the sweeps.
+const ideal_share = 4
+
+// However few tries there are, it may take this many for each repair. One pass of a climb takes
+// about one for each, so that's enough for several passes.
+const least_ideal_tries_per_repair = 10
+
 type Search {
   farm: read Farm,
   today: [Finding],
@@ -38,21 +45,22 @@ pub fn propose(farm: Farm, today: [Finding], budget: Dollars, tries: Int) -> Lis
   search.tried.add([])
   search.explore([])
 
-  start = starts.ideal(farm, today, budget, max(tries / 4, 10 * farm.repairs.size))
-  search.pare_down(start.best)
-  var left = tries - start.tries
+  for_ideal = max(tries / ideal_share, least_ideal_tries_per_repair * farm.repairs.size)
+  ideal = starts.ideal(farm, today, budget, for_ideal)
+  search.pare_down(ideal.best)
+  var for_sweeps = tries - ideal.tries
 
-  // On a tight budget, another start may end somewhere better, if there are tries to spare.
-  paring = cuts * farm.repairs.size
-  if left >= 2 * paring {
+  // The second start is only made if the sweeps would still get as many tries as it takes.
+  for_fullest = cuts * farm.repairs.size
+  if for_sweeps - for_fullest >= for_fullest {
     search.pare_down(starts.fullest(farm, today, budget))
-    left -= paring
+    for_sweeps -= for_fullest
   }
 
   while search.bands.any(band => not band.is_empty()) {
     search.sweep()
     search.polish()
-    if search.tried.size >= left { break }
+    if search.tried.size >= for_sweeps { break }
   }
 
   search.best.chosen
