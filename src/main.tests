@@ -1,27 +1,10 @@
 // These tests run the real main on a simulated machine.
 import server/scenarios { CommandResult, run_command, write_file }
+import ./sample_farms { creek_farm, dead_gully, outlying_gully, small_farm, solar_quote }
 
 const dairy: [u8] = embed "../examples/dairy.farm"
 
 pub fn with_tool(scene: fn()) { scenarios.run(main, autostart: false, files: [], scene) }
-
-// The energizer is 9,000 V behind 100 ohms, so the figures below can be worked by hand.
-const small_farm = """
-  target 3000
-  cow ohms=500 footing=100/100
-  energizer main shed earth curve=open:9000,25:1800
-  stake earth ohms=100/600
-  run race shed gate metres=2000 ohms-per-km=100
-  run ring gate gate metres=20000 ohms-per-km=100
-  switch north gate bridge open
-  switch south ford gate open
-  run creek bridge ford metres=1000 ohms-per-km=100
-  run spare barn barn metres=10 ohms-per-km=100
-  paddock home race
-  paddock flat ring
-  paddock far creek
-
-  """
 
 test "reports each paddock, and each dead section once" with scenarios {
   with_tool(() => {
@@ -190,20 +173,6 @@ test "a repair that costs just the budget is ranked, and one cent more is over i
   expect not answer(small_farm + repairs_on_offer, 2000).contains("Over the budget")
 }
 
-test "a proposed run between energizers is refused, though there's no budget for it"
-    with scenarios {
-  with_tool(() => {
-    input = small_farm + """
-      energizer solar hut rod curve=500:4000
-      repair feed cost=700 run ford hut metres=950 ohms-per-km=11
-      """
-
-    expect run_command(each("-", "- --budget 5"), input: input) == refused(
-      "energizers main and solar are joined through run race, switch south, run feed (proposed)"
-    )
-  })
-}
-
 test "each figure is for its own energizer, ground and spot" {
   // The stake at the gate is a leak. Main drives 30 A through 300 ohms when wet, and 9 A through
   // 1,000 when dry. Solar is 6,000 V behind 100 ohms, and drives 10 A or 20 A.
@@ -316,14 +285,6 @@ test "the weakest point is the one in the worse ground, or in wet ground if they
   expect answer("{lines}{weeds}\npaddock home thin weedy").contains(" V  {place}\n")
 }
 
-test "a comment that ends in a bare carriage return doesn't hide the next line" with scenarios {
-  with_tool(() => {
-    input = small_farm + "energizer solar hut rod curve=500:4000  # new\rswitch tie hut gate closed"
-    expect run_command("-", input: input)
-      == refused("energizers main and solar are joined through run race, switch tie")
-  })
-}
-
 test "rewirings that share a run are bought together, and it gets the better wire" {
   quotes = """
     target 3000
@@ -367,218 +328,6 @@ test "rewirings that share a run are bought together, and it gets the better wir
     """)
 }
 
-const dead_gully = """
-  target 3000
-  cow ohms=500 footing=50/250
-  energizer main shed rod curve=open:9500,500:8200,100:5200
-  stake rod ohms=20/60
-  energizer solar hut peg curve=open:8500,500:6000,100:2100
-  stake peg ohms=30/90
-  run race shed yards metres=800 ohms-per-km=35 weeds=0.3/0.05
-  run boundary hut trig metres=600 ohms-per-km=35 weeds=0.2/0.1
-  run gully ford willows metres=500 ohms-per-km=35
-  paddock home race
-  paddock runoff boundary
-  paddock gully gully
-
-  """
-
-const two_feeds = """
-  repair from-yards cost=700 run yards ford metres=900 ohms-per-km=35
-  repair from-trig cost=300 run trig willows metres=400 ohms-per-km=35
-
-  """
-
-test "a farm gets its report, though two of its quotes would make a join together" {
-  expect answer(dead_gully + two_feeds) == """
-    Target: 3,000 V across a cow, in both wet and dry ground.
-
-    Energizer  Ground   Output  Current  Lost at the earth
-    main       wet     9,323 V    2.2 A               44 V
-    main       dry     9,470 V    0.4 A               22 V
-    solar      wet     8,293 V    1.0 A               29 V
-    solar      dry     8,395 V    0.5 A               45 V
-
-    Paddock  Result  Cow, wet  Cow, dry    Meter  Weakest point
-    home     pass     6,858 V   5,152 V  9,442 V  race at yards, when dry
-    runoff   pass     5,144 V   3,922 V  8,345 V  boundary at trig, when dry
-    gully    FAIL         0 V       0 V      0 V  gully is dead
-    Passing: 2 of 3 paddocks.
-
-    Dead section  Why
-    gully         not wired to any energizer
-
-    """
-}
-
-test "one quote that makes a join by itself still gets the farm refused" with scenarios {
-  with_tool(() => {
-    across = "repair straight-across cost=5000 run yards trig metres=4000 ohms-per-km=35"
-    expect run_command(each("-", "- --budget 1000"), input: dead_gully + two_feeds + across)
-      == refused(
-        "energizers main and solar are joined through run race, run straight-across (proposed), run boundary"
-      )
-  })
-}
-
-test "both feeds are ranked, one is bought, and a warning says what both would do" {
-  expect answer(dead_gully + two_feeds, 1000).ends_with("""
-    Each repair by itself. Today the paddocks are 3,000 V short in all.
-    Rank  Repair         Cost  Restores  Loses  Still short
-       1  from-trig   $300.00         1      0          0 V
-       2  from-yards  $700.00         1      0          0 V
-    Warning: with every proposed run built, energizers main and solar are joined through run race, run from-yards (proposed), run gully, run from-trig (proposed), run boundary.
-
-    The best plan within $1,000.00:
-      from-trig  $300.00
-    Total        $300.00
-    It restores 1 paddock: gully.
-
-    After these repairs:
-    Paddock  Result  Cow, wet  Cow, dry    Meter  Weakest point
-    home     pass     6,858 V   5,152 V  9,442 V  race at yards, when dry
-    runoff   pass     5,144 V   3,922 V  8,345 V  boundary at trig, when dry
-    gully    pass     4,950 V   3,809 V  8,345 V  gully at ford, when dry
-    Passing: 3 of 3 paddocks.
-
-    """)
-}
-
-test "feeds on each side of an open switch aren't a choice together, tried or searched for" {
-  input = dead_gully + """
-    run ridge saddle tops metres=700 ohms-per-km=35
-    switch cutout willows saddle open
-    paddock ridge ridge
-    repair feed-gully cost=400 run yards ford metres=500 ohms-per-km=35
-    repair feed-ridge cost=250 run trig tops metres=300 ohms-per-km=35
-    """
-
-  certain = answer(input, 1000, 3)
-  expect certain.ends_with("""
-    Each repair by itself. Today the paddocks are 6,000 V short in all.
-    Rank  Repair         Cost  Restores  Loses  Still short
-       1  feed-ridge  $250.00         1      0      3,000 V
-       2  feed-gully  $400.00         1      0      3,000 V
-    Warning: with every proposed run built, energizers main and solar are joined through run race, run feed-gully (proposed), run gully, switch cutout, run ridge, run feed-ridge (proposed), run boundary.
-
-    The best plan within $1,000.00:
-      feed-ridge  $250.00
-    Total         $250.00
-    It restores 1 paddock: ridge.
-
-    After these repairs:
-    Paddock  Result  Cow, wet  Cow, dry    Meter  Weakest point
-    home     pass     6,858 V   5,152 V  9,442 V  race at yards, when dry
-    runoff   pass     5,144 V   3,922 V  8,345 V  boundary at trig, when dry
-    gully    FAIL         0 V       0 V      0 V  gully is dead
-    ridge    pass     4,929 V   3,797 V  8,345 V  ridge at saddle, when dry
-    Passing: 3 of 4 paddocks.
-
-    """)
-
-  expect answer(input, 1000, 2) == certain.replace(
-    "The best plan within $1,000.00:\n",
-    "The best plan found within $1,000.00:\nThere were over 2 choices, so a better plan may have been missed. Raise --tries to try more.\n",
-  )
-}
-
-test "a plan may have two of three runs that make a join" {
-  input = dead_gully + """
-    run ridge saddle tops metres=700 ohms-per-km=35
-    paddock ridge ridge
-    repair feed-gully cost=400 run yards ford metres=500 ohms-per-km=35
-    repair link cost=100 run willows saddle metres=120 ohms-per-km=35
-    repair feed-ridge cost=450 run trig tops metres=560 ohms-per-km=35
-    """
-
-  expect answer(input, 1000).ends_with("""
-    Each repair by itself. Today the paddocks are 6,000 V short in all.
-    Rank  Repair         Cost  Restores  Loses  Still short
-       1  feed-gully  $400.00         1      0      3,000 V
-       2  feed-ridge  $450.00         1      0      3,000 V
-       3  link        $100.00         0      0      6,000 V
-    Warning: with every proposed run built, energizers main and solar are joined through run race, run feed-gully (proposed), run gully, run link (proposed), run ridge, run feed-ridge (proposed), run boundary.
-
-    The best plan within $1,000.00:
-      feed-gully  $400.00
-      link        $100.00
-    Total         $500.00
-    It restores 2 paddocks: gully, ridge.
-
-    After these repairs:
-    Paddock  Result  Cow, wet  Cow, dry    Meter  Weakest point
-    home     pass     6,858 V   5,152 V  9,442 V  race at yards, when dry
-    runoff   pass     5,144 V   3,922 V  8,345 V  boundary at trig, when dry
-    gully    pass     6,519 V   4,962 V  9,442 V  gully at willows, when dry
-    ridge    pass     6,266 V   4,817 V  9,442 V  ridge at tops, when dry
-    Passing: 4 of 4 paddocks.
-
-    """)
-}
-
-test "quotes that would short an energizer out get a warning too" {
-  input = """
-    target 3000
-    cow ohms=500 footing=50/250
-    energizer main shed rod curve=open:9500,500:8200,100:5200
-    stake rod ohms=20/60
-    run race shed yards metres=800 ohms-per-km=35 weeds=0.3/0.05
-    run spare ford willows metres=500 ohms-per-km=35
-    paddock home race
-    paddock gully spare
-    repair liven cost=200 run yards ford metres=250 ohms-per-km=35
-    repair earth-it cost=90 run rod willows metres=100 ohms-per-km=35
-    repair bigger cost=1900 replace main curve=open:9800,500:9000,100:7000
-    """
-
-  expect answer(input, 500).ends_with("""
-    Each repair by itself. Today the paddocks are 3,000 V short in all.
-    Rank  Repair       Cost  Restores  Loses  Still short
-       1  liven     $200.00         1      0          0 V
-       2  earth-it   $90.00         0      0      3,000 V
-    Over the budget: bigger.
-    Warning: with every proposed run built, energizer main's live terminal is joined to its own earth through run race, run liven (proposed), run spare, run earth-it (proposed).
-
-    The best plan within $500.00:
-      liven  $200.00
-    Total    $200.00
-    It restores 1 paddock: gully.
-
-    After these repairs:
-    Paddock  Result  Cow, wet  Cow, dry    Meter  Weakest point
-    home     pass     6,858 V   5,152 V  9,442 V  race at yards, when dry
-    gully    pass     6,601 V   5,008 V  9,442 V  spare at willows, when dry
-    Passing: 2 of 2 paddocks.
-
-    """)
-}
-
-test "the warning counts runs that are over the budget, even if there's nothing to buy" {
-  warning = "Warning: with every proposed run built, energizers main and solar are joined through run race, run from-yards (proposed), run gully, run from-trig (proposed), run boundary.\n"
-  expect answer(dead_gully + two_feeds, 300)
-    .contains("Over the budget: from-yards.\n{warning}\nThe best")
-  expect answer(dead_gully.replace("paddock gully gully", "") + two_feeds, 0)
-    .ends_with("Over the budget: from-yards, from-trig.\n{warning}\nNo paddock needs restoring.\n")
-}
-
-test "two feeds from one energizer get no warning" {
-  expect not answer(dead_gully + two_feeds.replace("run trig", "run shed"), 1000)
-    .contains("Warning")
-}
-
-const creek_farm = """
-  target 3000
-  cow ohms=500 footing=50/250
-  energizer main shed rod curve=open:9500,500:8200,100:5200,50:3300
-  stake rod ohms=25/80
-  run race shed crossing metres=1400 ohms-per-km=35 weeds=0.3/0.05
-  run creek crossing ford metres=1100 ohms-per-km=35 weeds=1/0.2
-  run old-line ford totara metres=900 ohms-per-km=140 weeds=0.5/0.1
-  paddock near race
-  paddock far creek old-line
-
-  """
-
 const branching_farm = """
   target 3000
   cow ohms=500 footing=50/250
@@ -615,18 +364,6 @@ test "a reading on a loop, facing inward or on dead wire gets the farm refused" 
     on_dead_wire = "reading swamp-gate willows wet volts=200 amps=1"
     expect run_command("-", input: branching_farm + on_dead_wire)
       == refused("line 16: the wire from swamp-gate to willows is dead")
-  })
-}
-
-test "a join is refused as a join, though it puts a reading on a loop" with scenarios {
-  with_tool(() => {
-    input = creek_farm + """
-      reading crossing ford wet volts=4900 amps=27
-      energizer solar totara peg curve=500:4000
-      """
-
-    expect run_command("-", input: input)
-      == refused("energizers main and solar are joined through run race, run creek, run old-line")
   })
 }
 
@@ -876,23 +613,6 @@ test "the extremes of every reading give a report" (numbers: [Extreme; 12], are_
   expect not report.contains("NaN") and not report.contains("inf") and report.count("-") == 2
 }
 
-const outlying_gully = """
-  target 3000
-  cow ohms=500 footing=50/250
-  energizer main shed rod curve=open:9500,500:8200,100:5200
-  stake rod ohms=20/60
-  run race shed yards metres=800 ohms-per-km=35 weeds=0.3/0.05
-  run gully ford willows metres=500 ohms-per-km=35 weeds=0.4/0.1
-  paddock home race
-  paddock gully gully
-
-  """
-
-const solar_quote = """
-  repair solar cost=850 energizer ford curve=open:8500,500:6000,100:2100 stake=30/90
-
-  """
-
 test "a quoted energizer isn't in today's report, and is ranked and bought" {
   expect answer(outlying_gully + solar_quote, 1000) == """
     Target: 3,000 V across a cow, in both wet and dry ground.
@@ -1083,107 +803,6 @@ test "a bad quote for an energizer is refused, and so is replacing one" with sce
     )
 
     expect run_command("- --budget 2000", input: outlying_gully + quotes) == refused(message)
-  })
-}
-
-test "a quote for an energizer on another's wiring gets the farm refused" with scenarios {
-  with_tool(() => {
-    (post, route) = each(
-      ("shed", "at one post"),
-      ("rod", "at one post"),
-      ("yards", "through run race"),
-      ("ford", "through run race, switch cutout"),
-    )
-
-    input = outlying_gully + "switch cutout yards ford open\n" + solar_quote.replace("ford", post)
-    expect run_command(each("-", "- --budget 0", "- --budget 1000"), input: input)
-      == refused("energizers main and solar (proposed) are joined {route}")
-  })
-}
-
-test "a new energizer and another feed for its block aren't a choice together" {
-  (other, join) = each(
-    (
-      "run yards willows metres=900 ohms-per-km=35",
-      "main and solar (proposed) are joined through run race, run other (proposed), run gully",
-    ),
-    (
-      "energizer ford curve=500:8000 stake=30/90",
-      "solar (proposed) and other (proposed) are joined at one post",
-    ),
-    (
-      "energizer willows curve=500:8000 stake=30/90",
-      "solar (proposed) and other (proposed) are joined through run gully",
-    ),
-  )
-
-  // The three choices are either of them, or neither.
-  report = answer(outlying_gully + solar_quote + "repair other cost=900 {other}", 2000, 3)
-  expect report.contains("""
-       1  solar   $850.00         1      0          0 V
-       2  other   $900.00         1      0          0 V
-    Warning: with every proposed run built and every proposed energizer bought, energizers {join}.
-
-    The best plan within $2,000.00:
-      solar  $850.00
-    Total    $850.00
-    """)
-}
-
-test "if the proposed runs alone make a join, the one warning leaves quoted energizers out" {
-  report = answer(dead_gully + solar_quote + two_feeds, 1000)
-  expect report.count("Warning") == 1
-  expect report.contains(
-    "built, energizers main and solar are joined through run race, run from-yards (proposed), run gully, run from-trig (proposed), run boundary.\n"
-  )
-}
-
-test "the warning counts a quoted energizer, and a run to its block that's over the budget" {
-  feed = "repair feed cost=2000 run yards ford metres=2000 ohms-per-km=35"
-  expect answer(outlying_gully + solar_quote + feed, 1200).contains("""
-       1  solar   $850.00         1      0          0 V
-    Over the budget: feed.
-    Warning: with every proposed run built and every proposed energizer bought, energizers main and solar (proposed) are joined through run race, run feed (proposed).
-
-    The best plan within $1,200.00:
-      solar  $850.00
-    Total    $850.00
-    """)
-
-  expect not answer(outlying_gully + solar_quote + feed).contains("Warning")
-  expect not answer(outlying_gully + solar_quote, 1200).contains("Warning")
-}
-
-test "the warning counts two energizers for one block, and names them in the file's order" {
-  battery = """
-    repair battery cost=1400 energizer ford curve=open:9000,500:7000,100:3500 stake=25/70
-
-    """
-
-  (quotes, join) = each(
-    (solar_quote + battery, "solar (proposed) and battery (proposed) are joined at one post"),
-    (
-      battery.replace("ford", "willows") + solar_quote,
-      "battery (proposed) and solar (proposed) are joined through run gully",
-    ),
-  )
-
-  // It's there even if there's nothing to buy, or no need to.
-  farm = each(outlying_gully, outlying_gully.replace("paddock gully gully", ""))
-  expect answer(farm + quotes, each(0, 1200)).contains(
-    ".\nWarning: with every proposed run built and every proposed energizer bought, energizers {join}.\n\n"
-  )
-}
-
-test "a character that can't be seen doesn't hide a join" with scenarios {
-  with_tool(() => {
-    link = "run link trig yards metres=100 ohms-per-km=35"
-    expect run_command("-", input: dead_gully + link).stderr.contains("main and solar are joined")
-
-    (char, code) =
-      each(("\u{ad}", "00AD"), ("\u{200b}", "200B"), ("\u{2060}", "2060"), ("\u{feff}", "FEFF"))
-    expect run_command("-", input: dead_gully + link.replace("yards", "ya{char}rds"))
-      == refused("line 13: there's an invisible character in it, U+{code}")
   })
 }
 

@@ -10,3 +10,67 @@ pub const home_farm = """
   paddock home race
 
   """
+
+// The energizer is 9,000 V behind 100 ohms, so the figures below can be worked by hand.
+pub const small_farm = """
+  target 3000
+  cow ohms=500 footing=100/100
+  energizer main shed earth curve=open:9000,25:1800
+  stake earth ohms=100/600
+  run race shed gate metres=2000 ohms-per-km=100
+  run ring gate gate metres=20000 ohms-per-km=100
+  switch north gate bridge open
+  switch south ford gate open
+  run creek bridge ford metres=1000 ohms-per-km=100
+  run spare barn barn metres=10 ohms-per-km=100
+  paddock home race
+  paddock flat ring
+  paddock far creek
+
+  """
+
+pub const dead_gully = """
+  target 3000
+  cow ohms=500 footing=50/250
+  energizer main shed rod curve=open:9500,500:8200,100:5200
+  stake rod ohms=20/60
+  energizer solar hut peg curve=open:8500,500:6000,100:2100
+  stake peg ohms=30/90
+  run race shed yards metres=800 ohms-per-km=35 weeds=0.3/0.05
+  run boundary hut trig metres=600 ohms-per-km=35 weeds=0.2/0.1
+  run gully ford willows metres=500 ohms-per-km=35
+  paddock home race
+  paddock runoff boundary
+  paddock gully gully
+
+  """
+
+pub const outlying_gully = """
+  target 3000
+  cow ohms=500 footing=50/250
+  energizer main shed rod curve=open:9500,500:8200,100:5200
+  stake rod ohms=20/60
+  run race shed yards metres=800 ohms-per-km=35 weeds=0.3/0.05
+  run gully ford willows metres=500 ohms-per-km=35 weeds=0.4/0.1
+  paddock home race
+  paddock gully gully
+
+  """
+
+pub const solar_quote = """
+  repair solar cost=850 energizer ford curve=open:8500,500:6000,100:2100 stake=30/90
+
+  """
+
+pub const creek_farm = """
+  target 3000
+  cow ohms=500 footing=50/250
+  energizer main shed rod curve=open:9500,500:8200,100:5200,50:3300
+  stake rod ohms=25/80
+  run race shed crossing metres=1400 ohms-per-km=35 weeds=0.3/0.05
+  run creek crossing ford metres=1100 ohms-per-km=35 weeds=1/0.2
+  run old-line ford totara metres=900 ohms-per-km=140 weeds=0.5/0.1
+  paddock near race
+  paddock far creek old-line
+
+  """
