@@ -1,6 +1,131 @@
 // Tests what a budget adds to the report: the ranking and the plan.
-import ../main { answer }
-import ../sample_farms { home_farm }
+import server/scenarios { CommandResult, run_command, write_file }
+import ../main { answer, with_tool }
+import ../sample_farms { home_farm, small_farm }
+
+const repairs_on_offer = """
+  repair close-north cost=20 close north
+  repair swamp-stake cost=89.50 stake earth ohms=100/120
+  repair renew cost=2000 rewire ring ohms-per-km=35
+  """
+
+test "a budget adds a ranking and a plan to the report" with scenarios {
+  with_tool(() => {
+    write_file("farm", small_farm + repairs_on_offer)
+    expect run_command("farm --budget 1000") == CommandResult {
+      stdout: run_command("farm").stdout + """
+
+        Each repair by itself. Today the paddocks are 3,750 V short in all.
+        Rank  Repair         Cost  Restores  Loses  Still short
+           1  swamp-stake  $89.50         1      0      3,000 V
+           2  close-north  $20.00         0      0        938 V
+        Over the budget: renew.
+
+        The best plan within $1,000.00:
+          close-north   $20.00
+          swamp-stake   $89.50
+        Total          $109.50
+        It restores 2 paddocks: flat, far.
+
+        After these repairs:
+        Paddock  Result  Cow, wet  Cow, dry    Meter  Weakest point
+        home     pass     4,736 V   4,500 V  9,000 V  race at gate, when dry
+        flat     pass     3,103 V   3,000 V  9,000 V  ring, 10,000 m from gate, when dry
+        far      pass     4,285 V   4,090 V  9,000 V  creek at ford, when dry
+        Passing: 3 of 3 paddocks.
+
+        """,
+    }
+  })
+}
+
+test "it says when there's nothing to buy" with scenarios {
+  with_tool(() => {
+    expect run_command("- --budget 5", input: small_farm + repairs_on_offer).stdout.ends_with("""
+      No repair is on offer within $5.00.
+      Over the budget: close-north, swamp-stake, renew.
+
+      No plan within $5.00 restores a paddock without losing another.
+
+      """)
+
+    all_pass = small_farm.replace("target 3000", "target 1").replace("gate open", "gate closed")
+    expect run_command("- --budget 5", input: all_pass).stdout
+      .ends_with("No paddock needs restoring.\n")
+    expect run_command("- --budget -1", input: small_farm).exit_code == 2
+  })
+}
+
+test "a repair that costs just the budget is ranked, and one cent more is over it" {
+  at_cost = answer(small_farm + repairs_on_offer, 89.50)
+  expect at_cost.contains("1  swamp-stake  $89.50")
+    and at_cost.contains("Over the budget: renew.\n")
+
+  cent_short = answer(small_farm + repairs_on_offer, 89.49)
+  expect cent_short.contains("Over the budget: swamp-stake, renew.\n")
+  expect cent_short.count("swamp-stake") == 1
+  expect not answer(small_farm + repairs_on_offer, 2000).contains("Over the budget")
+}
+
+test "it says when it didn't try every choice" with scenarios {
+  with_tool(() => {
+    output = run_command("- --budget 1000 --tries 2", input: small_farm + repairs_on_offer).stdout
+    expect output.contains("The best plan found within $1,000.00:\nThere were over 2 choices, so")
+    expect output.contains("It restores 2 paddocks: flat, far.")
+  })
+}
+
+test "it doesn't say that no plan would do, unless it tried them all" {
+  output = answer(small_farm + repairs_on_offer, 20, 1)
+  expect output.ends_with("""
+    No plan that was tried within $20.00 restores a paddock without losing another.
+    There were over 1 choice, so a better plan may have been missed. Raise --tries to try more.
+
+    """)
+}
+
+test "rewirings that share a run are bought together, and it gets the better wire" {
+  quotes = """
+    target 3000
+    cow ohms=500 footing=50/250
+    energizer main shed rod curve=open:9500,500:8200,100:5200
+    stake rod ohms=20/60
+    run lane shed fork metres=900 ohms-per-km=140
+    run track shed dip metres=700 ohms-per-km=140
+    run east fork pines metres=1500 ohms-per-km=900
+    run middle fork creek metres=1400 ohms-per-km=900
+    run west dip totara metres=1300 ohms-per-km=900
+    paddock east lane east
+    paddock middle lane track middle
+    paddock west track west
+    repair renew-east cost=1100 rewire lane east ohms-per-km=11
+    repair renew-middle cost=800 rewire lane track middle ohms-per-km=35
+    repair renew-west cost=950 rewire track west ohms-per-km=11
+    """
+
+  expect answer(quotes, 3000).ends_with("""
+    Each repair by itself. Today the paddocks are 2,704 V short in all.
+    Rank  Repair             Cost  Restores  Loses  Still short
+       1  renew-east    $1,100.00         1      0      1,600 V
+       2  renew-middle    $800.00         1      0      1,630 V
+       3  renew-west      $950.00         1      0      1,905 V
+
+    The best plan within $3,000.00:
+      renew-east    $1,100.00
+      renew-middle    $800.00
+      renew-west      $950.00
+    Total           $2,850.00
+    It restores 3 paddocks: east, middle, west.
+
+    After these repairs:
+    Paddock  Result  Cow, wet  Cow, dry    Meter  Weakest point
+    east     pass     7,030 V   5,187 V  9,500 V  east at pines, when dry
+    middle   pass     6,707 V   5,009 V  9,500 V  middle at creek, when dry
+    west     pass     7,076 V   5,212 V  9,500 V  west at totara, when dry
+    Passing: 3 of 3 paddocks.
+
+    """)
+}
 
 const old_line = """
   run old-line yards totara metres=1800 ohms-per-km=900 weeds=0.2/0.05
