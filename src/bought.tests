@@ -4,6 +4,7 @@ import ./farm_file
 import ./main { answer }
 import ./repairs
 import ./report
+import ./sample_farms { home_farm }
 import ./scaling
 import ./survey
 
@@ -22,13 +23,7 @@ data Block { wires: [Wire; 3], cutout: (Post, Post), is_open: Bool, has_old_stak
 data Unit { volts: Amount, wet_ohms: Amount, dry_ohms: Amount }
 
 fn farm_text(block: Block) -> Text {
-  var text = """
-    target 3000
-    cow ohms=500 footing=50/250
-    energizer main shed rod curve=open:9500,500:8200,100:5200
-    stake rod ohms=20/60
-    run race shed yards metres=800 ohms-per-km=35 weeds=0.3/0.05
-    paddock home race
+  var text = home_farm + """
     reading shed yards wet volts=8900 amps=4.2
     earth-test main wet volts=250
 

@@ -1,7 +1,7 @@
 // Tests the command itself: its exit codes, and input that's odd, damaged or extreme. What it
 // reports is tested in end_to_end/, topic by topic.
 import server/scenarios { CommandResult, run_command, write_file }
-import ./sample_farms { dead_gully, small_farm }
+import ./sample_farms { small_farm, two_fence_farm }
 
 const dairy: [u8] = embed "../examples/dairy.farm"
 
@@ -31,12 +31,12 @@ test "macrons, a byte-order mark at the start, and anything in a comment are sti
   with_tool(() => {
     creek = "run creek yards tōtara metres=600 ohms-per-km=35"
     paddock = "\npaddock tōtara creek\n"
-    plain = run_command("-", input: dead_gully + creek + paddock)
+    plain = run_command("-", input: two_fence_farm + creek + paddock)
     expect plain.exit_code == 0 and plain.stdout.contains("creek at tōtara")
 
     write_file(
       "farm",
-      "\u{feff}{dead_gully}{creek}  # pasted: creek\u{ad}side\u{200b} wire{paddock}",
+      "\u{feff}{two_fence_farm}{creek}  # pasted: creek\u{ad}side\u{200b} wire{paddock}",
     )
     expect run_command("farm") == plain
   })

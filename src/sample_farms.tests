@@ -11,6 +11,29 @@ pub const home_farm = """
 
   """
 
+// A second energizer, and its paddock, which passes too.
+const solar_fence = """
+  energizer solar hut peg curve=open:8500,500:6000,100:2100
+  stake peg ohms=30/90
+  run boundary hut trig metres=600 ohms-per-km=35 weeds=0.2/0.1
+  paddock runoff boundary
+
+  """
+
+// A paddock that isn't wired to anything.
+pub fn dead_gully(weeds: Str) -> Text {
+  "run gully ford willows metres=500 ohms-per-km=35 weeds={weeds}\npaddock gully gully\n"
+}
+
+pub const one_fence_farm = home_farm + dead_gully("0.4/0.1")
+pub const two_fence_farm = home_farm + solar_fence + dead_gully("0/0")
+
+// A quote for a new energizer in the gully.
+pub const solar_quote = """
+  repair solar cost=850 energizer ford curve=open:8500,500:6000,100:2100 stake=30/90
+
+  """
+
 // The energizer is 9,000 V behind 100 ohms, so the figures below can be worked by hand.
 pub const small_farm = """
   target 3000
@@ -29,39 +52,7 @@ pub const small_farm = """
 
   """
 
-pub const dead_gully = """
-  target 3000
-  cow ohms=500 footing=50/250
-  energizer main shed rod curve=open:9500,500:8200,100:5200
-  stake rod ohms=20/60
-  energizer solar hut peg curve=open:8500,500:6000,100:2100
-  stake peg ohms=30/90
-  run race shed yards metres=800 ohms-per-km=35 weeds=0.3/0.05
-  run boundary hut trig metres=600 ohms-per-km=35 weeds=0.2/0.1
-  run gully ford willows metres=500 ohms-per-km=35
-  paddock home race
-  paddock runoff boundary
-  paddock gully gully
-
-  """
-
-pub const outlying_gully = """
-  target 3000
-  cow ohms=500 footing=50/250
-  energizer main shed rod curve=open:9500,500:8200,100:5200
-  stake rod ohms=20/60
-  run race shed yards metres=800 ohms-per-km=35 weeds=0.3/0.05
-  run gully ford willows metres=500 ohms-per-km=35 weeds=0.4/0.1
-  paddock home race
-  paddock gully gully
-
-  """
-
-pub const solar_quote = """
-  repair solar cost=850 energizer ford curve=open:8500,500:6000,100:2100 stake=30/90
-
-  """
-
+// Three weedy runs in a line, to take readings on.
 pub const creek_farm = """
   target 3000
   cow ohms=500 footing=50/250

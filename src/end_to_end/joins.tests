@@ -3,7 +3,7 @@
 import server/scenarios { run_command }
 import ../main { answer, refused, with_tool }
 import ../sample_farms {
-  creek_farm, dead_gully, home_farm, outlying_gully, small_farm, solar_quote,
+  creek_farm, home_farm, one_fence_farm, small_farm, solar_quote, two_fence_farm,
 }
 
 const two_feeds = """
@@ -44,7 +44,7 @@ test "a proposed run between energizers is refused, though there's no budget for
 test "one quote that makes a join by itself still gets the farm refused" with scenarios {
   with_tool(() => {
     across = "repair straight-across cost=5000 run yards trig metres=4000 ohms-per-km=35"
-    expect run_command(each("-", "- --budget 1000"), input: dead_gully + two_feeds + across)
+    expect run_command(each("-", "- --budget 1000"), input: two_fence_farm + two_feeds + across)
       == refused(
         "energizers main and solar are joined through run race, run straight-across (proposed), run boundary"
       )
@@ -60,7 +60,7 @@ test "a quote for an energizer on another's wiring gets the farm refused" with s
       ("ford", "through run race, switch cutout"),
     )
 
-    input = outlying_gully + "switch cutout yards ford open\n" + solar_quote.replace("ford", post)
+    input = one_fence_farm + "switch cutout yards ford open\n" + solar_quote.replace("ford", post)
     expect run_command(each("-", "- --budget 0", "- --budget 1000"), input: input)
       == refused("energizers main and solar (proposed) are joined {route}")
   })
@@ -89,11 +89,12 @@ test "a comment that ends in a bare carriage return doesn't hide the next line" 
 test "a character that can't be seen doesn't hide a join" with scenarios {
   with_tool(() => {
     link = "run link trig yards metres=100 ohms-per-km=35"
-    expect run_command("-", input: dead_gully + link).stderr.contains("main and solar are joined")
+    expect run_command("-", input: two_fence_farm + link).stderr
+      .contains("main and solar are joined")
 
     (char, code) =
       each(("\u{ad}", "00AD"), ("\u{200b}", "200B"), ("\u{2060}", "2060"), ("\u{feff}", "FEFF"))
-    expect run_command("-", input: dead_gully + link.replace("yards", "ya{char}rds"))
+    expect run_command("-", input: two_fence_farm + link.replace("yards", "ya{char}rds"))
       == refused("line 13: there's an invisible character in it, U+{code}")
   })
 }
@@ -101,7 +102,7 @@ test "a character that can't be seen doesn't hide a join" with scenarios {
 // Quotes that only make a join together.
 
 test "a farm gets its report, though two of its quotes would make a join together" {
-  expect answer(dead_gully + two_feeds) == """
+  expect answer(two_fence_farm + two_feeds) == """
     Target: 3,000 V across a cow, in both wet and dry ground.
 
     Energizer  Ground   Output  Current  Lost at the earth
@@ -123,7 +124,7 @@ test "a farm gets its report, though two of its quotes would make a join togethe
 }
 
 test "both feeds are ranked, one is bought, and a warning says what both would do" {
-  expect answer(dead_gully + two_feeds, 1000).ends_with("""
+  expect answer(two_fence_farm + two_feeds, 1000).ends_with("""
     Each repair by itself. Today the paddocks are 3,000 V short in all.
     Rank  Repair         Cost  Restores  Loses  Still short
        1  from-trig   $300.00         1      0          0 V
@@ -146,7 +147,7 @@ test "both feeds are ranked, one is bought, and a warning says what both would d
 }
 
 test "feeds on each side of an open switch aren't a choice together, tried or searched for" {
-  input = dead_gully + """
+  input = two_fence_farm + """
     run ridge saddle tops metres=700 ohms-per-km=35
     switch cutout willows saddle open
     paddock ridge ridge
@@ -184,7 +185,7 @@ test "feeds on each side of an open switch aren't a choice together, tried or se
 }
 
 test "a plan may have two of three runs that make a join" {
-  input = dead_gully + """
+  input = two_fence_farm + """
     run ridge saddle tops metres=700 ohms-per-km=35
     paddock ridge ridge
     repair feed-gully cost=400 run yards ford metres=500 ohms-per-km=35
@@ -234,7 +235,7 @@ test "a new energizer and another feed for its block aren't a choice together" {
   )
 
   // The three choices are either of them, or neither.
-  report = answer(outlying_gully + solar_quote + "repair other cost=900 {other}", 2000, 3)
+  report = answer(one_fence_farm + solar_quote + "repair other cost=900 {other}", 2000, 3)
   expect report.contains("""
        1  solar   $850.00         1      0          0 V
        2  other   $900.00         1      0          0 V
@@ -249,14 +250,8 @@ test "a new energizer and another feed for its block aren't a choice together" {
 // The warning.
 
 test "quotes that would short an energizer out get a warning too" {
-  input = """
-    target 3000
-    cow ohms=500 footing=50/250
-    energizer main shed rod curve=open:9500,500:8200,100:5200
-    stake rod ohms=20/60
-    run race shed yards metres=800 ohms-per-km=35 weeds=0.3/0.05
+  input = home_farm + """
     run spare ford willows metres=500 ohms-per-km=35
-    paddock home race
     paddock gully spare
     repair liven cost=200 run yards ford metres=250 ohms-per-km=35
     repair earth-it cost=90 run rod willows metres=100 ohms-per-km=35
@@ -287,19 +282,19 @@ test "quotes that would short an energizer out get a warning too" {
 
 test "the warning counts runs that are over the budget, even if there's nothing to buy" {
   warning = "Warning: with every proposed run built, energizers main and solar are joined through run race, run from-yards (proposed), run gully, run from-trig (proposed), run boundary.\n"
-  expect answer(dead_gully + two_feeds, 300)
+  expect answer(two_fence_farm + two_feeds, 300)
     .contains("Over the budget: from-yards.\n{warning}\nThe best")
-  expect answer(dead_gully.replace("paddock gully gully", "") + two_feeds, 0)
+  expect answer(two_fence_farm.replace("paddock gully gully", "") + two_feeds, 0)
     .ends_with("Over the budget: from-yards, from-trig.\n{warning}\nNo paddock needs restoring.\n")
 }
 
 test "two feeds from one energizer get no warning" {
-  expect not answer(dead_gully + two_feeds.replace("run trig", "run shed"), 1000)
+  expect not answer(two_fence_farm + two_feeds.replace("run trig", "run shed"), 1000)
     .contains("Warning")
 }
 
 test "if the proposed runs alone make a join, the one warning leaves quoted energizers out" {
-  report = answer(dead_gully + solar_quote + two_feeds, 1000)
+  report = answer(two_fence_farm + solar_quote + two_feeds, 1000)
   expect report.count("Warning") == 1
   expect report.contains(
     "built, energizers main and solar are joined through run race, run from-yards (proposed), run gully, run from-trig (proposed), run boundary.\n"
@@ -308,7 +303,7 @@ test "if the proposed runs alone make a join, the one warning leaves quoted ener
 
 test "the warning counts a quoted energizer, and a run to its block that's over the budget" {
   feed = "repair feed cost=2000 run yards ford metres=2000 ohms-per-km=35"
-  expect answer(outlying_gully + solar_quote + feed, 1200).contains("""
+  expect answer(one_fence_farm + solar_quote + feed, 1200).contains("""
        1  solar   $850.00         1      0          0 V
     Over the budget: feed.
     Warning: with every proposed run built and every proposed energizer bought, energizers main and solar (proposed) are joined through run race, run feed (proposed).
@@ -318,8 +313,8 @@ test "the warning counts a quoted energizer, and a run to its block that's over 
     Total    $850.00
     """)
 
-  expect not answer(outlying_gully + solar_quote + feed).contains("Warning")
-  expect not answer(outlying_gully + solar_quote, 1200).contains("Warning")
+  expect not answer(one_fence_farm + solar_quote + feed).contains("Warning")
+  expect not answer(one_fence_farm + solar_quote, 1200).contains("Warning")
 }
 
 test "the warning counts two energizers for one block, and names them in the file's order" {
@@ -337,7 +332,7 @@ test "the warning counts two energizers for one block, and names them in the fil
   )
 
   // It's there even if there's nothing to buy, or no need to.
-  farm = each(outlying_gully, outlying_gully.replace("paddock gully gully", ""))
+  farm = each(one_fence_farm, one_fence_farm.replace("paddock gully gully", ""))
   expect answer(farm + quotes, each(0, 1200)).contains(
     ".\nWarning: with every proposed run built and every proposed energizer bought, energizers {join}.\n\n"
   )

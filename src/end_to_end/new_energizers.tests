@@ -1,10 +1,10 @@
 // Tests quotes for a new energizer. Those that would make a join are in joins.tests.
 import server/scenarios { run_command }
 import ../main { answer, refused, with_tool }
-import ../sample_farms { outlying_gully, solar_quote }
+import ../sample_farms { dead_gully, home_farm, one_fence_farm, solar_quote }
 
 test "a quoted energizer isn't in today's report, and is ranked and bought" {
-  expect answer(outlying_gully + solar_quote, 1000) == """
+  expect answer(one_fence_farm + solar_quote, 1000) == """
     Target: 3,000 V across a cow, in both wet and dry ground.
 
     Energizer  Ground   Output  Current  Lost at the earth
@@ -38,7 +38,7 @@ test "a quoted energizer isn't in today's report, and is ranked and bought" {
 }
 
 test "a new energizer is bought along with clearing the block that it feeds" {
-  weedy = outlying_gully.replace("weeds=0.4/0.1", "weeds=30/4")
+  weedy = home_farm + dead_gully("30/4")
   input = weedy + solar_quote + "repair spray cost=120 clear gully"
   expect answer(input, 1000) == answer(weedy) + """
 
@@ -63,7 +63,7 @@ test "a new energizer is bought along with clearing the block that it feeds" {
 }
 
 test "a plan has as many new energizers as the budget is best spent on" {
-  input = outlying_gully + """
+  input = one_fence_farm + """
     run tops trig tarn metres=1200 ohms-per-km=35 weeds=0.2/0.05
     switch cutout tarn saddle open
     run ridge saddle cairn metres=700 ohms-per-km=35 weeds=0.5/0.1
@@ -144,7 +144,7 @@ test "a plan has as many new energizers as the budget is best spent on" {
 
 test "readings don't scale a new energizer's stake" {
   visit = "reading shed yards wet volts=8900 amps=4.2\nearth-test main wet volts=250\n"
-  expect answer(outlying_gully + visit + solar_quote, 850) == """
+  expect answer(one_fence_farm + visit + solar_quote, 850) == """
     Target: 3,000 V across a cow, in both wet and dry ground.
 
     Reading        Ground    Volts   Solved   Amps  Solved  Factor  Fit  Scales
@@ -192,6 +192,6 @@ test "a bad quote for an energizer is refused, and so is replacing one" with sce
       ),
     )
 
-    expect run_command("- --budget 2000", input: outlying_gully + quotes) == refused(message)
+    expect run_command("- --budget 2000", input: one_fence_farm + quotes) == refused(message)
   })
 }
