@@ -1,14 +1,9 @@
 import random
 import ./farm_file
+import ./sample_farms { hand_worked_farm }
 
-// The energizer is 9,000 V behind 100 ohms.
 fn circuit_of(lines: Str, ground: Ground = :wet) -> Circuit {
-  farm = farm_file.parse("""
-    target 3000
-    cow ohms=500 footing=0/0
-    energizer main shed earth curve=open:9000,25:1800
-    {lines}
-    """)
+  farm = farm_file.parse(hand_worked_farm(footing: "0/0") + lines)
 
   solve(farm, supply.trace(farm), ground)
 }

@@ -1,10 +1,8 @@
 import ./farm_file
+import ./sample_farms { hand_worked_farm }
 
-// The energizer is 9,000 V behind 100 ohms. Home passes, and the four other paddocks fail.
-const text = """
-  target 3000
-  cow ohms=500 footing=100/100
-  energizer main shed earth curve=open:9000,25:1800
+// Home passes, and the four other paddocks fail.
+const text = hand_worked_farm() + """
   stake earth ohms=100/100
   run race shed gate metres=2000 ohms-per-km=100
   run spur shed trig metres=2000 ohms-per-km=500
@@ -43,10 +41,7 @@ test "it restores the most, for the least, with no needless repair" {
 
 test "it won't give up one paddock to restore two" {
   // Closing the switch livens two paddocks, but their weeds drag down the stony one.
-  trade = """
-    target 3000
-    cow ohms=500 footing=0/0
-    energizer main shed earth curve=open:9000,25:1800
+  trade = hand_worked_farm(footing: "0/0") + """
     stake earth ohms=100/100
     run race shed gate metres=10 ohms-per-km=35
     switch cutout shed bridge open
@@ -96,10 +91,7 @@ test "a quote for an energizer costs the farm no tries" {
 }
 
 test "two paddocks can both be rewired, though their quotes share a boundary" {
-  quotes = """
-    target 3000
-    cow ohms=500 footing=100/100
-    energizer main shed earth curve=open:9000,25:1800
+  quotes = hand_worked_farm() + """
     stake earth ohms=100/100
     run ridge shed trig metres=2000 ohms-per-km=500
     run boundary shed gate metres=2000 ohms-per-km=500

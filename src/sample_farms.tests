@@ -34,11 +34,19 @@ pub const solar_quote = """
 
   """
 
-// The energizer is 9,000 V behind 100 ohms, so the figures below can be worked by hand.
-pub const small_farm = """
-  target 3000
-  cow ohms=500 footing=100/100
-  energizer main shed earth curve=open:9000,25:1800
+// The first lines of a farm whose figures can be worked by hand. The energizer is 9,000 V behind
+// 100 ohms, and the cow's body is 500 ohms.
+pub fn hand_worked_farm(footing: Str = "100/100", target: Int = 3000) -> Text {
+  """
+    target {target}
+    cow ohms=500 footing={footing}
+    energizer main shed earth curve=open:9000,25:1800
+
+    """
+}
+
+// One paddock passes, one fails in the middle of its ring, and one is dead.
+pub const small_farm = hand_worked_farm() + """
   stake earth ohms=100/600
   run race shed gate metres=2000 ohms-per-km=100
   run ring gate gate metres=20000 ohms-per-km=100

@@ -1,11 +1,9 @@
 import ./farm_file
+import ./sample_farms { hand_worked_farm }
 
 // The wire has next to no resistance, so each of the live runs takes 1 A per kilovolt when wet.
-const typed = """
-  target 3000
-  cow ohms=500 footing=0/0
-  energizer main shed rod curve=open:9000,25:1800
-  stake rod ohms=100/200
+const typed = hand_worked_farm(footing: "0/0") + """
+  stake earth ohms=100/200
   run race shed gate metres=1000 ohms-per-km=0.000001 weeds=1/0.5
   run creek ford gate metres=1000 ohms-per-km=0.000001 weeds=1/0.5
   switch cutout gate yards closed
@@ -62,11 +60,8 @@ test "stakes on live posts and proposed runs keep their typed figures" {
   expect scaled == Farm { ..farm, runs: scaled.runs, readings: [] }
 }
 
-// The energizer is 9,000 V behind 100 ohms, and the stake at the gate is all that leaks.
-const earthed = """
-  target 3000
-  cow ohms=500 footing=0/0
-  energizer main shed rod curve=open:9000,25:1800
+// The stake at the gate is all that leaks.
+const earthed = hand_worked_farm(footing: "0/0") + """
   run race shed gate metres=1000 ohms-per-km=100
   stake gate ohms=400/400
 
@@ -78,7 +73,7 @@ fn stakes_after(lines: [Str]) -> Text {
 }
 
 test "an earth test scales the stakes in both grounds, unless the other has its own" {
-  (stake, wet) = ("stake rod ohms=100/200", "earth-test main wet volts=3000")
+  (stake, wet) = ("stake earth ohms=100/200", "earth-test main wet volts=3000")
   expect stakes_after([stake, wet]) == "400/400 300/600"
   expect stakes_after([stake, wet, "earth-test main dry volts=1800"]) == "400/400 300/150"
 }
@@ -87,11 +82,11 @@ test "an earth test scales each stake that's wired to that earth today, and no o
   // Twice 100 ohms and 400 ohms of wire are in parallel with twice 300, which makes 300.
   expect stakes_after([
     "earth-test main wet volts=3000",
-    "run lead rod swamp metres=4000 ohms-per-km=100",
+    "run lead earth swamp metres=4000 ohms-per-km=100",
     "stake swamp ohms=100/100",
-    "switch link rod pit closed",
+    "switch link earth pit closed",
     "stake pit ohms=300/300",
-    "switch spare rod dam open",
+    "switch spare earth dam open",
     "stake dam ohms=7/7",
     "energizer solar hut peg curve=500:4000",
     "stake peg ohms=9/9",
@@ -102,7 +97,7 @@ test "an earth test waits for the weeds, even those that are read in the other g
   // The weeds come to 400 ohms, so the fence is 300 with the stake at the gate and the race.
   expect stakes_after([
     "earth-test main wet volts=3000",
-    "stake rod ohms=100/200",
+    "stake earth ohms=100/200",
     "run creek gate ford metres=1000 ohms-per-km=0.000001 weeds=1/0.4",
     "reading gate ford dry volts=1000 amps=1",
   ]) == "400/400 200/400"
@@ -110,7 +105,7 @@ test "an earth test waits for the weeds, even those that are read in the other g
 
 test "an earth test that's halfway between two factors takes the nearer to 1" {
   // This energizer gives its most, 20 A, so each thousandth loses 2 V more.
-  weak = earthed.replace("open:9000,25:1800", "1000:20000") + "stake rod ohms=100/100\n"
+  weak = earthed.replace("open:9000,25:1800", "1000:20000") + "stake earth ohms=100/100\n"
   (volts, ohms) = each((1001, 50.1), (1999, 100.0), (2001, 100.0), (3003, 150.1), (4447, 222.3))
   scaled = of(farm_file.parse(weak + "earth-test main wet volts={volts}"))
   expect scaled.farm.stakes[1].ohms.wet == ohms

@@ -1,6 +1,7 @@
 import random
 import ./farm_file
 import ./plan
+import ./sample_farms { hand_worked_farm }
 
 // A branching fence of eight runs, some behind open switches, with about a dozen repairs on offer.
 fn random_farm(seed: Int) -> Farm {
@@ -79,10 +80,7 @@ test "a choice is more promising if more paddocks pass, then if less is short, t
 
 test "it finds a plan that has to clear a whole block before its switch is worth closing" {
   // Clearing a dead run changes nothing, and closing the switch onto weeds loses home.
-  var text = """
-    target 3000
-    cow ohms=500 footing=100/100
-    energizer main shed earth curve=open:9000,25:1800
+  var text = hand_worked_farm() + """
     stake earth ohms=100/100
     run race shed gate metres=2000 ohms-per-km=100
     paddock home race
@@ -195,10 +193,7 @@ test "giving up a new energizer gives up the work in its block, and no other" {
 
 // Solar is too weak for the block. Main can power it, but only once it's all been cleared.
 fn weedy_block(feeds: Str) -> Farm {
-  var text = """
-    target 3000
-    cow ohms=500 footing=100/100
-    energizer main shed earth curve=open:9000,25:1800
+  var text = hand_worked_farm() + """
     energizer solar hut rod curve=500:2000
     stake earth ohms=100/100
     stake rod ohms=100/100

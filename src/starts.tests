@@ -1,11 +1,9 @@
 import ./farm_file
+import ./sample_farms { hand_worked_farm }
 import ./survey
 
-// The energizer is 9,000 V behind 100 ohms, and the stony paddock only just passes.
-const stony = """
-  target 3000
-  cow ohms=500 footing=0/0
-  energizer main shed earth curve=open:9000,25:1800
+// The stony paddock only just passes.
+const stony = hand_worked_farm(footing: "0/0") + """
   stake earth ohms=100/100
   run race shed gate metres=10 ohms-per-km=35
   paddock stony race footing=700/700

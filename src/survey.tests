@@ -1,13 +1,8 @@
 import ./farm_file
+import ./sample_farms { hand_worked_farm }
 
-// The energizer is 9,000 V behind 100 ohms.
 fn findings_of(target: Int, lines: Str) -> List<Finding> {
-  farm = farm_file.parse("""
-    target {target}
-    cow ohms=500 footing=100/100
-    energizer main shed earth curve=open:9000,25:1800
-    {lines}
-    """)
+  farm = farm_file.parse(hand_worked_farm(target: target) + lines)
 
   of(farm).findings
 }

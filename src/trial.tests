@@ -1,10 +1,8 @@
 import ./farm_file
+import ./sample_farms { hand_worked_farm }
 
-// The energizer is 9,000 V behind 100 ohms. A cow gets 4,500 V at home, and 2,250 V in far.
-const text = """
-  target 3000
-  cow ohms=500 footing=100/100
-  energizer main shed earth curve=open:9000,25:1800
+// A cow gets 4,500 V at home, and 2,250 V in far.
+const text = hand_worked_farm() + """
   stake earth ohms=100/100
   run race shed gate metres=2000 ohms-per-km=100
   run spur gate trig metres=2000 ohms-per-km=500

@@ -1,7 +1,7 @@
 // Tests the report on a farm with readings and earth tests.
 import server/scenarios { CommandResult, run_command }
 import ../main { answer, refused, with_tool }
-import ../sample_farms { creek_farm, home_farm }
+import ../sample_farms { creek_farm, hand_worked_farm, home_farm }
 
 const branching_farm = """
   target 3000
@@ -243,19 +243,18 @@ test "a reading that's OFF still exits with 0" with scenarios {
 
 test "a reading may scale no run, and an earth test no stake" {
   // Main drives 10 A through 900 ohms. Solar has no earth, so all of its volts are lost there.
-  expect answer("""
-    target 3000
-    cow ohms=500 footing=0/0
-    energizer main shed rod curve=open:9000,25:1800
-    stake rod ohms=100/100
-    switch cutout gate shed closed
-    stake gate ohms=700/700
-    energizer solar hut peg curve=open:6000,25:1200
-    run ridge hut trig metres=1000 ohms-per-km=0.000001 weeds=1/1
-    reading shed gate dry volts=7100 amps=9.5
-    earth-test solar wet volts=900
-    reading hut trig wet volts=1000 amps=3
-    """)
+  expect answer(
+    hand_worked_farm(footing: "0/0") + """
+      stake earth ohms=100/100
+      switch cutout gate shed closed
+      stake gate ohms=700/700
+      energizer solar hut peg curve=open:6000,25:1200
+      run ridge hut trig metres=1000 ohms-per-km=0.000001 weeds=1/1
+      reading shed gate dry volts=7100 amps=9.5
+      earth-test solar wet volts=900
+      reading hut trig wet volts=1000 amps=3
+      """
+  )
     .contains("""
 
       Reading       Ground    Volts   Solved   Amps  Solved  Factor  Fit  Scales

@@ -1,7 +1,7 @@
 // Tests the report on the fence as it is today.
 import server/scenarios { CommandResult, run_command, write_file }
 import ../main { answer, with_tool }
-import ../sample_farms { home_farm, small_farm }
+import ../sample_farms { hand_worked_farm, home_farm, small_farm }
 
 test "reports each paddock, and each dead section once" with scenarios {
   with_tool(() => {
@@ -54,47 +54,42 @@ test "a paddock on an earth wire is told so" with scenarios {
 test "each figure is for its own energizer, ground and spot" {
   // The stake at the gate is a leak. Main drives 30 A through 300 ohms when wet, and 9 A through
   // 1,000 when dry. Solar is 6,000 V behind 100 ohms, and drives 10 A or 20 A.
-  expect answer("""
-    target 1500
-    cow ohms=500 footing=0/0
-    energizer main shed earth curve=open:9000,25:1800
-    stake earth ohms=25/700
-    run race shed gate metres=1000 ohms-per-km=50
-    stake gate ohms=125/150
-    energizer solar hut rod curve=open:6000,25:1200
-    stake rod ohms=300/50
-    run ridge trig hut metres=1000 ohms-per-km=25
-    stake trig ohms=175/125
-    switch cutout trig bridge open
-    run creek bridge ford metres=10 ohms-per-km=35
-    paddock home race
-    paddock runoff ridge
-    """)
-    == """
-      Target: 1,500 V across a cow, in both wet and dry ground.
-
-      Energizer  Ground   Output  Current  Lost at the earth
-      main       wet     6,000 V   30.0 A              750 V
-      main       dry     8,100 V    9.0 A            6,300 V
-      solar      wet     5,000 V   10.0 A            3,000 V
-      solar      dry     4,000 V   20.0 A            1,000 V
-
-      Paddock  Result  Cow, wet  Cow, dry    Meter  Weakest point
-      home     FAIL     3,272 V   1,075 V  1,350 V  race at gate, when dry
-      runoff   FAIL     1,402 V   2,181 V  1,750 V  ridge at trig, when wet
-      Passing: 0 of 2 paddocks.
-
-      Dead section  Why
-      creek         behind open switch cutout
-
+  expect answer(
+    hand_worked_farm(footing: "0/0", target: 1500) + """
+      stake earth ohms=25/700
+      run race shed gate metres=1000 ohms-per-km=50
+      stake gate ohms=125/150
+      energizer solar hut rod curve=open:6000,25:1200
+      stake rod ohms=300/50
+      run ridge trig hut metres=1000 ohms-per-km=25
+      stake trig ohms=175/125
+      switch cutout trig bridge open
+      run creek bridge ford metres=10 ohms-per-km=35
+      paddock home race
+      paddock runoff ridge
       """
+  ) == """
+    Target: 1,500 V across a cow, in both wet and dry ground.
+
+    Energizer  Ground   Output  Current  Lost at the earth
+    main       wet     6,000 V   30.0 A              750 V
+    main       dry     8,100 V    9.0 A            6,300 V
+    solar      wet     5,000 V   10.0 A            3,000 V
+    solar      dry     4,000 V   20.0 A            1,000 V
+
+    Paddock  Result  Cow, wet  Cow, dry    Meter  Weakest point
+    home     FAIL     3,272 V   1,075 V  1,350 V  race at gate, when dry
+    runoff   FAIL     1,402 V   2,181 V  1,750 V  ridge at trig, when wet
+    Passing: 0 of 2 paddocks.
+
+    Dead section  Why
+    creek         behind open switch cutout
+
+    """
 }
 
 test "the weakest point is the one in the worse ground, or in wet ground if they tie" {
-  lines = """
-    target 3000
-    cow ohms=500 footing=100/100
-    energizer main shed earth curve=open:9000,25:1800
+  lines = hand_worked_farm() + """
     stake earth ohms=100/100
     run thin shed trig metres=2000 ohms-per-km=150
     run weedy shed gate metres=2000 ohms-per-km=100 weeds=
