@@ -73,3 +73,15 @@ pub const creek_farm = """
   paddock far creek old-line
 
   """
+
+// Paddocks in a line from post p0, each with its own quote for spraying. The first quote is $100,
+// and each of the others is `dearer_by` more than the one before.
+pub fn weedy_line(size: Int, metres: Int, weeds: Str, dearer_by: Int = 0) -> Text {
+  var text = ""
+  for i in 1..=size {
+    text += "run r{i} p{i - 1} p{i} metres={metres} ohms-per-km=35 weeds={weeds}\n"
+    text += "paddock k{i} r{i}\nrepair spray{i} cost={100 + dearer_by * (i - 1)} clear r{i}\n"
+  }
+
+  text
+}

@@ -1,7 +1,7 @@
 import random
 import ./farm_file
 import ./plan
-import ./sample_farms { hand_worked_farm }
+import ./sample_farms { hand_worked_farm, weedy_line }
 
 // A branching fence of eight runs, some behind open switches, with about a dozen repairs on offer.
 fn random_farm(seed: Int) -> Farm {
@@ -78,9 +78,11 @@ test "a choice is more promising if more paddocks pass, then if less is short, t
   expect is_more_promising(better, usual) and not is_more_promising(usual, better)
 }
 
+const twenty_weedy = weedy_line(20, metres: 200, weeds: "40/10", dearer_by: 10)
+
 test "it finds a plan that has to clear a whole block before its switch is worth closing" {
   // Clearing a dead run changes nothing, and closing the switch onto weeds loses home.
-  var text = hand_worked_farm() + """
+  text = hand_worked_farm() + """
     stake earth ohms=100/100
     run race shed gate metres=2000 ohms-per-km=100
     paddock home race
@@ -89,12 +91,7 @@ test "it finds a plan that has to clear a whole block before its switch is worth
 
     """
 
-  for i in 0..20 {
-    text += "run r{i} p{i} p{i + 1} metres=200 ohms-per-km=35 weeds=40/10\npaddock k{i} r{i}\n"
-    text += "repair spray{i} cost={100 + 10 * i} clear r{i}\n"
-  }
-
-  expect plan.pick(farm_file.parse(text), 5000, 5000).best.restored == 20
+  expect plan.pick(farm_file.parse(text + twenty_weedy), 5000, 5000).best.restored == 20
 }
 
 // A long fence with cut-outs, many of them open, and a repair on offer for every fault. The repairs
@@ -208,12 +205,7 @@ fn weedy_block(feeds: Str) -> Farm {
     text += "repair feed{i} {feed} {settings}\n"
   }
 
-  for i in 0..20 {
-    text += "run r{i} p{i} p{i + 1} metres=200 ohms-per-km=35 weeds=40/10\npaddock k{i} r{i}\n"
-    text += "repair spray{i} cost={100 + 10 * i} clear r{i}\n"
-  }
-
-  farm_file.parse(text)
+  farm_file.parse(text + twenty_weedy)
 }
 
 test "it finds the feed that works for a weedy block, whatever the feeds that clash with it cost" {
