@@ -3,6 +3,7 @@
 import ./farm { Dollars, Money }
 import ./farm_file
 import ./main { answer }
+import ./models/spread { reached }
 import ./plan
 import ./repairs
 import ./survey
@@ -76,23 +77,16 @@ fn offers_text(quotes: [Quote]) -> Text {
 }
 
 fn makes_a_join(done: [Quote]) -> Bool {
-  var links: List<(Str, Str)> = [("swamp", "drain")]
-  var terminals = Terminal.all.map(terminal => terminal.name)
+  var links: List<(Text, Text)> = [("swamp", "drain")]
+  var terminals: List<Text> = Terminal.all.map(terminal => terminal.name)
   for quote in done {
     if quote.work is :run(from, to) { links.push((from.post(), to.name)) }
     if quote.work is :energizer(at, _) { terminals.push(at.name) }
   }
 
   terminals.any(terminal => {
-    var reached = Set<Text>()
-    reached.add(terminal)
-    for _ in links {
-      for (a, b) in links {
-        if reached.has(a) or reached.has(b) { reached.extend([a, b]) }
-      }
-    }
-
-    terminals.count(other => reached.has(other)) > 1
+    posts = reached(terminal, links)
+    terminals.count(other => posts.has(other)) > 1
   })
 }
 

@@ -1,4 +1,5 @@
 import ./farm_file
+import ./models/spread { reached }
 
 const start = """
   target 3000
@@ -69,18 +70,6 @@ test "the first reading that's at fault is the one named" {
 type Post = a | b | c | d | e | f
 type Joint = run | closed | open
 
-// The posts that can be reached from one, found by spreading out from it.
-fn reached(from: Post, wires: [(Post, Post)]) -> Set<Post> {
-  var posts = Set.of([from])
-  for _ in wires {
-    for (a, b) in wires {
-      if posts.has(a) or posts.has(b) { posts.extend([a, b]) }
-    }
-  }
-
-  posts
-}
-
 test "a reading on any drawn wire is refused just when cutting it shows a fault" (
   joints: [(Joint, Post, Post); 6],
 ) {
@@ -96,11 +85,11 @@ test "a reading on any drawn wire is refused just when cutting it shows a fault"
   for i, (a, b) in wires {
     others = wires[..i] + wires[i + 1..]
     for (from, to) in [(a, b), (b, a)] {
-      expected = if not reached(:a, wires).has(from) {
+      expected = if not reached(Post.a, wires).has(from) {
         "is dead"
       } else if reached(from, others).has(to) {
         "part of a loop"
-      } else if reached(:a, others).has(to) {
+      } else if reached(Post.a, others).has(to) {
         "faces toward"
       } else {
         "accepted"

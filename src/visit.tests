@@ -4,6 +4,7 @@ import ./factor { Thousandths }
 import ./farm { Ground, Tenths }
 import ./farm_file
 import ./main
+import ./models/spread
 import ./survey
 
 // Post 0 is the shed. Wire i leads to post i + 1 from an earlier one, and the last wire may make a
@@ -27,17 +28,8 @@ fn Fence.ends(self, wire: Int) -> (Int, Int) {
 
 // The posts that are reached from one when a wire is cut.
 fn Fence.reached(self, start: Int, cut: Int? = none) -> Set<Int> {
-  var reached = Set.of([start])
-  for _ in @wires {
-    for i, wire in @wires {
-      (a, b) = @ends(i)
-      if i != cut and wire.joint != :open and (reached.has(a) or reached.has(b)) {
-        reached.extend([a, b])
-      }
-    }
-  }
-
-  reached
+  whole = List.filled_by(posts, i => i).filter(i => i != cut and @wires[i].joint != :open)
+  spread.reached(start, whole.map(i => @ends(i)))
 }
 
 fn Fence.can_read(self, wire: Int) -> Bool {

@@ -1,6 +1,7 @@
 // Tests the report on the fence as it is today.
 import server/scenarios { CommandResult, run_command, write_file }
 import ../main { answer, with_tool }
+import ../models/spread { reached }
 import ../sample_farms { hand_worked_farm, home_farm, small_farm }
 
 test "reports each paddock, and each dead section once" with scenarios {
@@ -142,20 +143,6 @@ test "a dead run names only the nearest open switches, and an earth wire isn't d
 type Post = shed | gate | bridge | ford | trig
 type Joint = run | closed | open
 
-// The posts that the shed reaches, found by spreading out from it.
-fn reached(joints: [(Joint, Post, Post)], through_open: Bool) -> Set<Post> {
-  var posts = Set.of([Post.shed])
-  for _ in joints {
-    for (joint, from, to) in joints {
-      if (through_open or joint != :open) and (posts.has(from) or posts.has(to)) {
-        posts.extend([from, to])
-      }
-    }
-  }
-
-  posts
-}
-
 test "the report lists each dead run once, and fails its paddock" (
   joints: [(Joint, Post, Post); 7],
 ) {
@@ -168,15 +155,17 @@ test "the report lists each dead run once, and fails its paddock" (
   }
 
   report = answer(text)
+  all_links = joints.map(((_, from, to)) => (from, to))
+  wires = joints.filter(((joint, _, _)) => joint != :open).map(((_, from, to)) => (from, to))
   for i, (joint, from, _) in joints {
     if joint != :run { continue }
-    is_live = reached(joints, false).has(from)
+    is_live = reached(Post.shed, wires).has(from)
     listed = report.lines().filter(line => line.starts_with("r{i} "))
     expect listed.size == if is_live { 0 } else { 1 }
     expect report.lines().any(line => line.starts_with("p{i} ") and line.contains("pass"))
       == is_live
     for line in listed {
-      expect line.contains("behind open switch") == reached(joints, true).has(from)
+      expect line.contains("behind open switch") == reached(Post.shed, all_links).has(from)
       for switch, (kind, _, _) in joints {
         if line.contains("s{switch}") { expect kind == :open }
       }
