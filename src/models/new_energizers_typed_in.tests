@@ -1,12 +1,12 @@
 // Checks quoted energizers on drawn outlying blocks against the same ones typed into the farm.
-import ./farm { Farm }
-import ./farm_file
-import ./main { answer }
-import ./repairs
-import ./report
-import ./sample_farms { home_farm }
-import ./scaling
-import ./survey
+import ../farm { Farm }
+import ../farm_file
+import ../main { answer }
+import ../repairs
+import ../report
+import ../sample_farms { home_farm }
+import ../scaling
+import ../survey
 
 // Some of these are what a new energizer's earth might have been called.
 table Post | text: Str {

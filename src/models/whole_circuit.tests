@@ -1,10 +1,10 @@
 // Checks the solver against a slow model that shares none of its arithmetic. The model cuts each
 // run into short pieces, wires a cow to one joint at a time, and solves the whole farm as one
 // matrix.
-import ./circuit { Cow }
-import ./farm { Farm, Ground }
-import ./farm_file
-import ./survey
+import ../circuit { Cow }
+import ../farm { Farm, Ground }
+import ../farm_file
+import ../survey
 
 const pieces = 16
 

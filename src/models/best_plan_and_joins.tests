@@ -1,12 +1,12 @@
 // Checks plans for drawn quotes that overlap, against a model that tries every set of them. The
 // model finds joins by spreading out from each terminal, and types each repaired farm out afresh.
-import ./farm { Dollars, Money }
-import ./farm_file
-import ./main { answer }
-import ./models/spread { reached }
-import ./plan
-import ./repairs
-import ./survey
+import ../farm { Dollars, Money }
+import ../farm_file
+import ../main { answer }
+import ./spread { reached }
+import ../plan
+import ../repairs
+import ../survey
 
 // Each of the blocks is dead today, and there's an open switch between the last two.
 type Block = gully | ridge | swamp | drain

@@ -1,11 +1,11 @@
 // Checks the report on drawn visits with a fault finder, against a model. The model finds what a
 // reading covers by cutting its wire, and tries a factor by typing the farm out afresh.
-import ./factor { Thousandths }
-import ./farm { Ground, Tenths }
-import ./farm_file
-import ./main
-import ./models/spread
-import ./survey
+import ../factor { Thousandths }
+import ../farm { Ground, Tenths }
+import ../farm_file
+import ../main
+import ./spread
+import ../survey
 
 // Post 0 is the shed. Wire i leads to post i + 1 from an earlier one, and the last wire may make a
 // loop. Each post may have a stake, and the earth's stakes are at the ends of an earth wire.
@@ -136,7 +136,7 @@ fn number_in(cell: Str) -> F64 {
   cell.cut(' ').0.to_float() else panic("not a number: {cell}")
 }
 
-// Leaves out the readings that would be refused, which readings.tests has.
+// Leaves out the readings that would be refused, which ../readings.tests has.
 fn Fence.accepted(self, drawn: [Take]) -> List<Take> {
   var takes = List<Take>()
   for taken in drawn {
