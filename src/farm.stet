@@ -58,7 +58,7 @@ pub type Amps = Tenths where 0 <= it <= 1_000_000_000_000
 pub type Place = wire(posts: Link, amps: Amps) | earth(energizer: Size)
 
 // A reading or an earth test, and the line of the file that it's on.
-pub data MeterReading { line: Int, place: Place, ground: Ground, volts: Volts }
+pub data Reading { line: Int, place: Place, ground: Ground, volts: Volts }
 
 pub data Farm {
   target_volts: Target,
@@ -70,5 +70,5 @@ pub data Farm {
   stakes: List<Stake> = [],
   paddocks: List<Paddock> = [],
   repairs: List<Repair> = [],
-  readings: List<MeterReading> = [],
+  readings: List<Reading> = [],
 }

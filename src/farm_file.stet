@@ -2,7 +2,7 @@
 import unicode
 import ./curve { Curve, Point }
 import ./farm {
-  Amps, Change, Dollars, Energizer, Farm, Ground, MeterReading, Money, Paddock, Place, Repair, Run,
+  Amps, Change, Dollars, Energizer, Farm, Ground, Money, Paddock, Place, Reading, Repair, Run,
   RunList, Stake, Switch, Target, Tenths, Volts, WetDry,
 }
 import ./joins { Link }
@@ -193,10 +193,10 @@ fn Reader.add_earth_test(edit self, edit line: Statement) {
   @farm.readings.push(read_meter(edit line, :earth(energizer)))
 }
 
-fn read_meter(edit line: Statement, place: Place) -> MeterReading {
+fn read_meter(edit line: Statement, place: Place) -> Reading {
   word = line.word("wet or dry")
   ground = Ground.from_name(word) else fail line.mistake("expected wet or dry")
-  MeterReading { line: line.line, place, ground, volts: read_volts(edit line) }
+  Reading { line: line.line, place, ground, volts: read_volts(edit line) }
 }
 
 fn read_volts(edit line: Statement) -> Volts {

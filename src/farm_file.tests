@@ -51,9 +51,9 @@ test "reads readings and earth tests, and keeps them in the file's order" {
 
   (outward, inward) = (Link { from: 0, to: 2 }, Link { from: 2, to: 0 })
   expect farm.readings == [
-    MeterReading { line: 1, place: :wire(outward, 27), ground: :wet, volts: 4300 },
-    MeterReading { line: 2, place: :earth(0), ground: :dry, volts: 900 },
-    MeterReading { line: 3, place: :wire(inward, 0.5), ground: :dry, volts: 1 },
+    Reading { line: 1, place: :wire(outward, 27), ground: :wet, volts: 4300 },
+    Reading { line: 2, place: :earth(0), ground: :dry, volts: 900 },
+    Reading { line: 3, place: :wire(inward, 0.5), ground: :dry, volts: 1 },
   ]
 }
 

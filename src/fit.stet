@@ -1,5 +1,5 @@
 // Compares each reading with what the scaled farm gives there.
-import ./farm { MeterReading }
+import ./farm { Reading }
 import ./scaling { Scale, Scaled }
 import ./supply { Supply }
 import ./survey { Survey, whole_volts }
@@ -8,10 +8,10 @@ import ./survey { Survey, whole_volts }
 pub data Figures { read: i128, solved: i128 }
 
 // An earth test has no amps.
-pub data Row { reading: MeterReading, scale: Scale, volts: Figures, amps: Figures?, is_off: Bool }
+pub data Row { reading: Reading, scale: Scale, volts: Figures, amps: Figures?, is_off: Bool }
 
 // `surveyed` is the scaled farm's survey.
-pub fn rows(readings: [MeterReading], scaled: Scaled, surveyed: Survey) -> List<Row> {
+pub fn rows(readings: [Reading], scaled: Scaled, surveyed: Survey) -> List<Row> {
   claim result.size == readings.size
   claim every i, reading in readings { is_row_for(reading, result[i]) }
 
@@ -24,7 +24,7 @@ pub fn rows(readings: [MeterReading], scaled: Scaled, surveyed: Survey) -> List<
   readings.map(reading => row_for(reading, scaled, surveyed, supplies))
 }
 
-spec fn is_row_for(reading: MeterReading, row: Row) -> Bool {
+spec fn is_row_for(reading: Reading, row: Row) -> Bool {
   row.reading == reading and row.volts.read == reading.volts and match reading.place {
     :wire(_, amps) => row.amps is some(figures) and figures.read == amps.units
     :earth(_) => row.amps is none
@@ -39,7 +39,7 @@ spec fn misses(row: Row) -> Bool {
   10 * amps_tenths > amps.read and amps_tenths > 10
 }
 
-fn row_for(reading: MeterReading, scaled: Scaled, surveyed: Survey, supplies: [Supply]) -> Row {
+fn row_for(reading: Reading, scaled: Scaled, surveyed: Survey, supplies: [Supply]) -> Row {
   claim is_row_for(reading, result) and result.is_off == misses(result)
 
   (circuit, scales) = (surveyed.circuit(reading.ground), scaled.scales(reading.ground))
@@ -62,7 +62,7 @@ fn tenths(amps: F64) -> i128 {
   }
 }
 
-fn judge(reading: MeterReading, scale: Scale, solved_volts: F64, amps: Figures?) -> Row {
+fn judge(reading: Reading, scale: Scale, solved_volts: F64, amps: Figures?) -> Row {
   volts = Figures { read: reading.volts, solved: whole_volts(solved_volts) }
   is_off = volts.miss_by_over(100) or (amps is some(figures) and figures.miss_by_over(10))
   Row { reading, scale, volts, amps, is_off }

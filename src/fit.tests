@@ -1,5 +1,5 @@
 fn is_off(read: Int, solved: F64, amps: Figures? = none) -> Bool {
-  reading = MeterReading { line: 1, place: :earth(0), ground: :wet, volts: read }
+  reading = Reading { line: 1, place: :earth(0), ground: :wet, volts: read }
   judge(reading, Scale { factor: 1, parts: [] }, solved, amps).is_off
 }
 

@@ -1,5 +1,5 @@
 // Checks the readings against today's wiring, and says what they ask of the fence.
-import ./farm { Farm, Amps, Ground, MeterReading, Volts }
+import ./farm { Farm, Amps, Ground, Reading, Volts }
 import ./feeds as feeding { Feeds }
 import ./joins { Link }
 import ./statement { Mistake }
@@ -8,14 +8,14 @@ import ./supply { Supply }
 // What a reading is of. A wire that may be read is the only one into its second post.
 type Subject = wire_into(post: Size) | earth(energizer: Size)
 
-fn subject_of(reading: MeterReading) -> (Subject, Ground) {
+fn subject_of(reading: Reading) -> (Subject, Ground) {
   match reading.place {
     :wire(posts, _) => (:wire_into(posts.to), reading.ground)
     :earth(energizer) => (:earth(energizer), reading.ground)
   }
 }
 
-pub spec fn has_no_repeat(readings: [MeterReading]) -> Bool {
+pub spec fn has_no_repeat(readings: [Reading]) -> Bool {
   every i, reading in readings {
     every earlier in 0..i { subject_of(readings[earlier]) != subject_of(reading) }
   }
@@ -85,7 +85,7 @@ pub fn targets(farm: Farm, ground: Ground) -> Targets {
 fn siemens(amps: Amps, volts: Volts) -> F64 { F64(amps.units) / F64(10 * volts) }
 
 // Says that each reading in this ground is in its place, and that nothing else is.
-spec fn are_filed(farm: Farm, readings: [MeterReading], ground: Ground, targets: Targets) -> Bool {
+spec fn are_filed(farm: Farm, readings: [Reading], ground: Ground, targets: Targets) -> Bool {
   targets.siemens_into.size == farm.posts.size
     and targets.lost_volts.size == farm.energizers.size
     and (every reading in readings {
@@ -101,7 +101,7 @@ spec fn are_filed(farm: Farm, readings: [MeterReading], ground: Ground, targets:
     }
 }
 
-spec fn is_filed(reading: MeterReading, targets: Targets) -> Bool {
+spec fn is_filed(reading: Reading, targets: Targets) -> Bool {
   match reading.place {
     :wire(posts, amps) => posts.to < targets.siemens_into.size
       and identical(targets.siemens_into[posts.to], some(siemens(amps, reading.volts)))
@@ -111,9 +111,9 @@ spec fn is_filed(reading: MeterReading, targets: Targets) -> Bool {
 }
 
 // Says that each of these readings is among the others, on whatever line.
-pub spec fn are_among(these: [MeterReading], others: [MeterReading]) -> Bool {
+pub spec fn are_among(these: [Reading], others: [Reading]) -> Bool {
   every reading in these {
-    any other in others { other == MeterReading { ..reading, line: other.line } }
+    any other in others { other == Reading { ..reading, line: other.line } }
   }
 }
 

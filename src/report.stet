@@ -3,7 +3,7 @@ import unicode
 import ./farm { Farm, Ground, Place }
 import ./fit
 import ./supply { Supply }
-import ./survey { Finding, Reading, Survey, whole_volts }
+import ./survey { Finding, Shock, Survey, whole_volts }
 
 pub fn target(farm: Farm) -> Text {
   "Target: {volts_text(farm.target_volts)} across a cow, in both wet and dry ground.\n\n"
@@ -104,19 +104,19 @@ pub fn paddocks(farm: Farm, surveyed: Survey) -> Text {
     + "Passing: {passing} of {farm.paddocks.size.with_noun("paddock", "paddocks")}.\n"
 }
 
-fn worse_ground(finding: Finding) -> (Ground, Reading) {
+fn worse_ground(finding: Finding) -> (Ground, Shock) {
   if finding.dry.volts < finding.wet.volts { (:dry, finding.dry) } else { (:wet, finding.wet) }
 }
 
-fn place(farm: Farm, supplies: [Supply], reading: Reading, ground: Ground) -> Text {
-  run = farm.runs[reading.run]
+fn place(farm: Farm, supplies: [Supply], weakest: Shock, ground: Ground) -> Text {
+  run = farm.runs[weakest.run]
   (from, to) = (farm.posts[run.ends.from], farm.posts[run.ends.to])
-  metres = (reading.along * run.metres).to_fixed(0).with_commas()
+  metres = (weakest.along * run.metres).to_fixed(0).with_commas()
   match supplies[run.ends.from] {
     :dead => "{run.name} is dead"
     :earth(_) => "{run.name} is an earth wire"
-    :live(_) if reading.along == 0.0 => "{run.name} at {from}, when {ground.name}"
-    :live(_) if reading.along == 1.0 => "{run.name} at {to}, when {ground.name}"
+    :live(_) if weakest.along == 0.0 => "{run.name} at {from}, when {ground.name}"
+    :live(_) if weakest.along == 1.0 => "{run.name} at {to}, when {ground.name}"
     :live(_) => "{run.name}, {metres} m from {from}, when {ground.name}"
   }
 }

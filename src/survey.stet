@@ -5,10 +5,10 @@ import ./supply
 import ./wiring
 
 // What a cow feels at a spot, in whole volts. `along` is 0 at the run's start, and 1 at its end.
-pub data Reading { volts: Int, run: Size, along: F64 }
+pub data Shock { volts: Int, run: Size, along: F64 }
 
 // A paddock's weakest points, which needn't be the same in wet and dry ground.
-pub data Finding { wet: Reading, dry: Reading, passes: Bool }
+pub data Finding { wet: Shock, dry: Shock, passes: Bool }
 
 pub data Survey { wet: Circuit, dry: Circuit, findings: List<Finding> }
 
@@ -34,7 +34,7 @@ pub fn of(farm: Farm) -> Survey {
     }
   }
 
-  // The readings that are shown are the weakest, and the verdict is theirs.
+  // The shocks that are shown are the weakest, and the verdict is theirs.
   claim if succeeds {
     every i, paddock in farm.paddocks {
       finding = result.findings[i]
@@ -70,18 +70,18 @@ spec fn holds(farm: Farm, paddock: Paddock, circuit: Circuit, ground: Ground) ->
   every run in paddock.runs { weakest_on_run(circuit, run, cow).volts >= farm.target_volts }
 }
 
-// Says that the reading is from one of the paddock's runs, and that none of them has a lower one.
+// Says that the shock is from one of the paddock's runs, and that none of them has a lower one.
 spec fn is_weakest(
-  reading: Reading,
+  shock: Shock,
   farm: Farm,
   paddock: Paddock,
   circuit: Circuit,
   ground: Ground,
 ) -> Bool {
   cow = Cow { body_ohms: farm.cow_ohms, footing_ohms: paddock.footing.on(ground) }
-  paddock.runs.has(reading.run)
-    and identical(reading, weakest_on_run(circuit, reading.run, cow))
-    and every run in paddock.runs { reading.volts <= weakest_on_run(circuit, run, cow).volts }
+  paddock.runs.has(shock.run)
+    and identical(shock, weakest_on_run(circuit, shock.run, cow))
+    and every run in paddock.runs { shock.volts <= weakest_on_run(circuit, run, cow).volts }
 }
 
 fn assess(farm: Farm, paddock: Paddock, wet: Circuit, dry: Circuit) -> Finding {
@@ -107,20 +107,20 @@ fn assess(farm: Farm, paddock: Paddock, wet: Circuit, dry: Circuit) -> Finding {
   Finding { wet: in_wet, dry: in_dry, passes: min(in_wet.volts, in_dry.volts) >= farm.target_volts }
 }
 
-fn weakest_in_paddock(circuit: Circuit, paddock: Paddock, cow: Cow) -> Reading {
+fn weakest_in_paddock(circuit: Circuit, paddock: Paddock, cow: Cow) -> Shock {
   claim every run in paddock.runs { result.volts <= weakest_on_run(circuit, run, cow).volts }
   claim paddock.runs.has(result.run) and identical(result, weakest_on_run(circuit, result.run, cow))
 
-  readings = paddock.runs.map(run => weakest_on_run(circuit, run, cow))
-  readings.min_by(reading => reading.volts) else panic("a paddock has a run")
+  shocks = paddock.runs.map(run => weakest_on_run(circuit, run, cow))
+  shocks.min_by(shock => shock.volts) else panic("a paddock has a run")
 }
 
-fn weakest_on_run(circuit: Circuit, run: Size, cow: Cow) -> Reading {
+fn weakest_on_run(circuit: Circuit, run: Size, cow: Cow) -> Shock {
   claim result.run == run
   claim circuit.is_live(run) or result.volts == 0
 
   spot = circuit.weakest_spot(run, cow)
-  Reading { volts: whole_volts(spot.value), run, along: spot.along }
+  Shock { volts: whole_volts(spot.value), run, along: spot.along }
 }
 
 // Rounds down, so that a paddock that falls short never shows the target. The extra microvolt keeps

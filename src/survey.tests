@@ -13,8 +13,8 @@ test "a paddock passes at the target, and fails one volt short" {
   lines = "{race}\nstake earth ohms=100/600"
   expect findings_of(3000, lines) == [
     Finding {
-      wet: Reading { volts: 4500, run: 0, along: 1.0 },
-      dry: Reading { volts: 3000, run: 0, along: 1.0 },
+      wet: Shock { volts: 4500, run: 0, along: 1.0 },
+      dry: Shock { volts: 3000, run: 0, along: 1.0 },
       passes: true,
     },
   ]
@@ -83,7 +83,7 @@ test "volts are rounded down, after a microvolt's allowance" {
     == [2999, 2999, 3000, 3000, 0]
 }
 
-test "each reading is from its own ground, though the weakest run differs" {
+test "each shock is from its own ground, though the weakest run differs" {
   finding = findings_of(1, """
     run weedy shed gate metres=2000 ohms-per-km=100 weeds=20/0
     run thin shed trig metres=2000 ohms-per-km=150
@@ -91,5 +91,5 @@ test "each reading is from its own ground, though the weakest run differs" {
     paddock home thin weedy
     """)[0]
 
-  expect finding.wet.run == 0 and finding.dry == Reading { volts: 4090, run: 1, along: 1.0 }
+  expect finding.wet.run == 0 and finding.dry == Shock { volts: 4090, run: 1, along: 1.0 }
 }
