@@ -45,13 +45,13 @@ pub fn answer(text: Str, budget: Dollars? = none, tries: Tries? = none) -> Text 
       and result
         == report.target(scaled.farm)
           + report.readings(scaled.farm, fit.rows(typed.readings, scaled, today))
-          + findings(scaled.farm, today, budget, tries)
+          + fence_and_advice(scaled.farm, today, budget, tries)
   }
 
   // A farm without readings gets no table, and is reported as it was typed.
   claim if succeeds and farm_file.parse(text) returns farm and farm.readings.is_empty() {
     survey.of(farm) returns today
-      and result == report.target(farm) + findings(farm, today, budget, tries)
+      and result == report.target(farm) + fence_and_advice(farm, today, budget, tries)
   }
 
   typed = farm_file.parse(text)
@@ -61,10 +61,10 @@ pub fn answer(text: Str, budget: Dollars? = none, tries: Tries? = none) -> Text 
   today = survey.of(scaled.farm)
   report.target(scaled.farm)
     + report.readings(scaled.farm, fit.rows(typed.readings, scaled, today))
-    + findings(scaled.farm, today, budget, tries)
+    + fence_and_advice(scaled.farm, today, budget, tries)
 }
 
-fn findings(farm: Farm, today: Survey, budget: Dollars?, tries: Tries?) -> Text {
+fn fence_and_advice(farm: Farm, today: Survey, budget: Dollars?, tries: Tries?) -> Text {
   claim if repairs.stays_safe(farm) { succeeds }
 
   // It's the report on that farm as it is today, and then the advice for that budget.

@@ -1,6 +1,6 @@
 // Checks the readings against today's wiring, and says what they ask of the fence.
 import ./farm { Farm, Amps, Ground, Reading, Volts }
-import ./feeds as feeding { Feeds }
+import ./power_tree { PowerTree }
 import ./joins { Link }
 import ./statement { Mistake }
 import ./supply { Supply }
@@ -25,12 +25,12 @@ pub spec fn has_no_repeat(readings: [Reading]) -> Bool {
 pub fn check(farm: Farm) {
   claim if succeeds { has_no_repeat(farm.readings) }
 
-  (supplies, feeds) = (supply.trace(farm), feeding.of(farm))
+  (supplies, tree) = (supply.trace(farm), power_tree.of(farm))
   var line_of = Map<(Subject, Ground), Int>()
   for at, reading in farm.readings {
     invariant every earlier in farm.readings[..at] { line_of.has(subject_of(earlier)) }
 
-    if reading.place is :wire(posts, _) and flaw(farm, supplies, feeds, posts) is some(message) {
+    if reading.place is :wire(posts, _) and flaw(farm, supplies, tree, posts) is some(message) {
       fail Mistake { line: reading.line, message }
     }
 
@@ -42,16 +42,16 @@ pub fn check(farm: Farm) {
   }
 }
 
-fn flaw(farm: Farm, supplies: [Supply], feeds: Feeds, posts: Link) -> Text? {
+fn flaw(farm: Farm, supplies: [Supply], tree: PowerTree, posts: Link) -> Text? {
   (from, to) = (farm.posts[posts.from], farm.posts[posts.to])
-  if not feeds.has_wire(posts) { return "no run or closed switch joins {from} and {to}" }
+  if not tree.has_wire(posts) { return "no run or closed switch joins {from} and {to}" }
 
   wire = "the wire from {from} to {to}"
   match supplies[posts.from] {
     :dead => "{wire} is dead"
     :earth(_) => "{wire} is an earth wire"
-    :live(_) if feeds.is_only_way(posts) => none
-    :live(_) if feeds.is_only_way(Link { from: posts.to, to: posts.from }) =>
+    :live(_) if tree.is_only_way(posts) => none
+    :live(_) if tree.is_only_way(Link { from: posts.to, to: posts.from }) =>
       "it faces toward the energizer, since {from} is fed from {to}"
     :live(_) => "{wire} is part of a loop"
   }

@@ -3,10 +3,10 @@
 import ./circuit
 import ./factor as factors { Factor }
 import ./farm { Farm, Ground, Run, Stake, Volts, WetDry }
-import ./feeds as feeding { Feeds }
+import ./power_tree { PowerTree }
 import ./joins
 import ./readings { Targets }
-import ./section { Section }
+import ./subcircuit { Subcircuit }
 import ./supply
 
 // `parts` are the runs that a reading scales, or the stakes that an earth test does.
@@ -77,9 +77,9 @@ pub proof fn order_changes_no_factor(a: Farm, b: Farm) {
 fn settle(take farm: Farm, in_wet: Targets, in_dry: Targets) -> Scaled {
   claim differs_only_in_figures(old farm, result.farm) and result.farm.readings == old farm.readings
 
-  feeds = feeding.of(farm)
-  var wet = settle_weeds(farm, feeds, in_wet.siemens_into, :wet)
-  var dry = settle_weeds(farm, feeds, in_dry.siemens_into, :dry)
+  tree = power_tree.of(farm)
+  var wet = settle_weeds(farm, tree, in_wet.siemens_into, :wet)
+  var dry = settle_weeds(farm, tree, in_dry.siemens_into, :dry)
   farm.runs = scale_runs(farm.runs, by_part(wet.weeds), by_part(dry.weeds))
 
   wet.stakes = settle_stakes(farm, in_wet.lost_volts, :wet)
@@ -88,20 +88,20 @@ fn settle(take farm: Farm, in_wet: Targets, in_dry: Targets) -> Scaled {
   Scaled { farm, wet, dry }
 }
 
-fn settle_weeds(farm: Farm, feeds: Feeds, siemens_into: [F64?], ground: Ground) -> Scales {
-  // Each reading gets a section, which has what it covers and no reading further out does.
+fn settle_weeds(farm: Farm, tree: PowerTree, siemens_into: [F64?], ground: Ground) -> Scales {
+  // Each reading gets a subcircuit, which has what it covers and no reading further out does.
   node_of = joins.groups(farm.posts.size, supply.closed_switches(farm))
-  nearest = feeds.nearest(siemens_into.map(read => read is not none))
-  var sections = Map<Size, Section>(), runs_of = Map<Size, List<Size>>()
+  nearest = tree.nearest(siemens_into.map(read => read is not none))
+  var subcircuits = Map<Size, Subcircuit>(), runs_of = Map<Size, List<Size>>()
   for post, read in siemens_into {
     if read is none { continue }
-    sections[post] = Section(node_of[feeds.post_before(post)])
+    subcircuits[post] = Subcircuit(node_of[tree.post_before(post)])
     runs_of[post] = []
   }
 
   for i, run in farm.runs {
-    post = nearest[feeds.far_end(i, run.ends)] else continue
-    sections[post].add_wire(
+    post = nearest[tree.far_end(i, run.ends)] else continue
+    subcircuits[post].add_wire(
       node_of[run.ends.from],
       node_of[run.ends.to],
       circuit.wire_of(run, ground),
@@ -111,20 +111,20 @@ fn settle_weeds(farm: Farm, feeds: Feeds, siemens_into: [F64?], ground: Ground) 
 
   for stake in farm.stakes {
     post = nearest[stake.post] else continue
-    sections[post].add_leak(node_of[stake.post], 1.0 / stake.ohms.on(ground))
+    subcircuits[post].add_leak(node_of[stake.post], 1.0 / stake.ohms.on(ground))
   }
 
-  // Once a section is settled, it's only a leak to the one that feeds it.
+  // Once a subcircuit is settled, it's only a leak to the one that feeds it.
   var scales = Scales {}
-  for post in feeds.furthest_first() {
+  for post in tree.furthest_first() {
     read = siemens_into[post] else continue
-    factor = factors.closest(read, by => sections[post].siemens(weeds_by: by))
-    siemens = sections[post].siemens(weeds_by: factors.as_float(factor))
+    factor = factors.closest(read, by => subcircuits[post].siemens(weeds_by: by))
+    siemens = subcircuits[post].siemens(weeds_by: factors.as_float(factor))
     scales.weeds[post] = Scale { factor, parts: runs_of[post] }
     scales.siemens_into[post] = siemens
 
-    before = feeds.post_before(post)
-    if nearest[before] is some(feeder) { sections[feeder].add_leak(node_of[before], siemens) }
+    before = tree.post_before(post)
+    if nearest[before] is some(inner) { subcircuits[inner].add_leak(node_of[before], siemens) }
   }
 
   scales
@@ -134,7 +134,7 @@ fn settle_weeds(farm: Farm, feeds: Feeds, siemens_into: [F64?], ground: Ground) 
 fn settle_stakes(farm: Farm, lost_volts: [Volts?], ground: Ground) -> Map<Size, Scale> {
   supplies = supply.trace(farm)
   node_of = joins.groups(farm.posts.size, supply.closed_switches(farm))
-  var earths = farm.energizers.map(energizer => Section(node_of[energizer.earth]))
+  var earths = farm.energizers.map(energizer => Subcircuit(node_of[energizer.earth]))
   var stakes_of = List.filled(earths.size, List<Size>())
   for run in farm.runs {
     :earth(energizer) = supplies[run.ends.from] else continue

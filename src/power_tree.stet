@@ -8,9 +8,13 @@ import ./joins { Link }
 import ./supply
 
 // The nodes are the posts, then the runs, then the closed switches, and last the start.
-pub type Feeds { post_count: Size, wires: Map<(Size, Size), Size>, dominators: graph.Dominators }
+pub type PowerTree {
+  post_count: Size,
+  wires: Map<(Size, Size), Size>,
+  dominators: graph.Dominators,
+}
 
-pub fn of(farm: Farm) -> Feeds {
+pub fn of(farm: Farm) -> PowerTree {
   links = farm.runs.map(run => run.ends) + supply.closed_switches(farm)
   start = farm.posts.size + links.size
   var edges: List<(Int, Int)> = farm.energizers.map(energizer => (start, Int(energizer.live)))
@@ -22,34 +26,34 @@ pub fn of(farm: Farm) -> Feeds {
   }
 
   fence = graph.Graph.from_edges(start + 1, edges) else panic("wires join known posts")
-  Feeds { post_count: farm.posts.size, wires, dominators: fence.dominators(start) }
+  PowerTree { post_count: farm.posts.size, wires, dominators: fence.dominators(start) }
 }
 
 fn either_way(link: Link) -> (Size, Size) { (min(link.from, link.to), max(link.from, link.to)) }
 
-pub fn Feeds.has_wire(self, posts: Link) -> Bool { @wires.has(either_way(posts)) }
+pub fn PowerTree.has_wire(self, posts: Link) -> Bool { @wires.has(either_way(posts)) }
 
 // Says that the only way to the second post is by one wire from the first.
-pub fn Feeds.is_only_way(self, posts: Link) -> Bool {
+pub fn PowerTree.is_only_way(self, posts: Link) -> Bool {
   @wires.get(either_way(posts)) is some(wire) and @dominators.immediate_dominator(posts.to) == wire
 }
 
 // The post at the other end of the wire that's the only way to this one.
-pub fn Feeds.post_before(self, post: Size) -> Size { @feeder(@feeder(post)) }
+pub fn PowerTree.post_before(self, post: Size) -> Size { @parent(@parent(post)) }
 
-fn Feeds.feeder(self, node: Size) -> Size {
+fn PowerTree.parent(self, node: Size) -> Size {
   @dominators.immediate_dominator(node) else panic("it's live")
 }
 
 // The end of a run that's fed through it. If neither is, it's either end.
-pub fn Feeds.far_end(self, run: Size, ends: Link) -> Size {
+pub fn PowerTree.far_end(self, run: Size, ends: Link) -> Size {
   if @dominators.immediate_dominator(ends.from) == @post_count + run { ends.from } else { ends.to }
 }
 
 // The live posts, each after all that are fed through it.
-pub fn Feeds.furthest_first(self) -> List<Size> { @inward().filter(node => node < @post_count) }
+pub fn PowerTree.furthest_first(self) -> List<Size> { @inward().filter(node => node < @post_count) }
 
-fn Feeds.inward(self) -> List<Size> {
+fn PowerTree.inward(self) -> List<Size> {
   tree = @dominators.tree
 
   // allow(slow-guard): it only loops over the one start.
@@ -57,11 +61,11 @@ fn Feeds.inward(self) -> List<Size> {
 }
 
 // For each post, the nearest of the marked posts that it's fed through, which may be itself.
-pub fn Feeds.nearest(self, is_marked: [Bool]) -> List<Size?> {
+pub fn PowerTree.nearest(self, is_marked: [Bool]) -> List<Size?> {
   var nearest: List<Size?> = List.filled(@dominators.tree.node_count, none)
   for _, node in reverse @inward() {
-    feeder = @dominators.immediate_dominator(node) else continue
-    nearest[node] = if node < @post_count and is_marked[node] { node } else { nearest[feeder] }
+    parent = @dominators.immediate_dominator(node) else continue
+    nearest[node] = if node < @post_count and is_marked[node] { node } else { nearest[parent] }
   }
 
   nearest.truncate(@post_count)

@@ -4,29 +4,31 @@ import ./leaky_wire { LeakyWire }
 import ./network { Network }
 
 // `numbers` gives each of the farm's nodes its number here, where the one that's fed is 0.
-pub type Section {
+pub type Subcircuit {
   numbers: Map<Size, Size>,
   wires: List<(Size, Size, LeakyWire)> = [],
   leaks: List<(Size, F64)> = [],
 }
 
-pub fn Section.new(fed_at: Size) -> Section { Section { numbers: Map.of_pairs([(fed_at, 0)]) } }
+pub fn Subcircuit.new(fed_at: Size) -> Subcircuit {
+  Subcircuit { numbers: Map.of_pairs([(fed_at, 0)]) }
+}
 
-fn Section.number(edit self, node: Size) -> Size { @numbers.get_or_insert(node, @numbers.size) }
+fn Subcircuit.number(edit self, node: Size) -> Size { @numbers.get_or_insert(node, @numbers.size) }
 
-pub fn Section.add_wire(edit self, from: Size, to: Size, wire: LeakyWire) {
+pub fn Subcircuit.add_wire(edit self, from: Size, to: Size, wire: LeakyWire) {
   (a, b) = (@number(from), @number(to))
   @wires.push((a, b, wire))
 }
 
-// A leak is a stake, or a section that's further out.
-pub fn Section.add_leak(edit self, node: Size, siemens: F64) {
+// A leak is a stake, or a subcircuit that's further out.
+pub fn Subcircuit.add_leak(edit self, node: Size, siemens: F64) {
   at = @number(node)
   @leaks.push((at, siemens))
 }
 
 // The amps that it takes for each volt, with its wires' weeds and its leaks' ohms multiplied.
-pub fn Section.siemens(self, weeds_by: F64 = 1.0, ohms_by: F64 = 1.0) -> F64 {
+pub fn Subcircuit.siemens(self, weeds_by: F64 = 1.0, ohms_by: F64 = 1.0) -> F64 {
   var held: List<F64?> = List.filled(@numbers.size, none)
   held[0] = 1.0
   var network = Network.new(held), to_soil = List.filled(held.size, 0.0)
@@ -44,15 +46,15 @@ pub fn Section.siemens(self, weeds_by: F64 = 1.0, ohms_by: F64 = 1.0) -> F64 {
 }
 
 test "a stake is in series with the wire that leads to it" {
-  var section = Section(7)
-  section.add_wire(3, 7, LeakyWire(100.0, 0.0))
-  section.add_leak(3, 1.0 / 400.0)
-  expect section.siemens(weeds_by: 9.0).is_near(1.0 / 500.0, 1e-15)
-  expect section.siemens(ohms_by: 2.0).is_near(1.0 / 900.0, 1e-15)
+  var subcircuit = Subcircuit(7)
+  subcircuit.add_wire(3, 7, LeakyWire(100.0, 0.0))
+  subcircuit.add_leak(3, 1.0 / 400.0)
+  expect subcircuit.siemens(weeds_by: 9.0).is_near(1.0 / 500.0, 1e-15)
+  expect subcircuit.siemens(ohms_by: 2.0).is_near(1.0 / 900.0, 1e-15)
 }
 
 test "a weedy wire takes what a lossy line does" {
-  var section = Section(0)
-  section.add_wire(0, 1, LeakyWire(100.0, 0.0025))
-  expect section.siemens(weeds_by: 4.0).is_near(0.01 * 1.0.tanh(), 1e-15)
+  var subcircuit = Subcircuit(0)
+  subcircuit.add_wire(0, 1, LeakyWire(100.0, 0.0025))
+  expect subcircuit.siemens(weeds_by: 4.0).is_near(0.01 * 1.0.tanh(), 1e-15)
 }
