@@ -127,7 +127,7 @@ These are proved for every farm, once its file has been read. They don't rule ou
 - The ranking has each repair that's within the budget once, with the figures from solving the farm with just that repair. They go by fewest paddocks lost, most restored, least shortfall and least cost. The list of those over the budget has all the others, and only those.
 - Every choice of repairs is tried if the budget allows no more than `--tries` of them. Otherwise the plan comes from a search.
 - When every choice is tried, the plan is within the budget, has no repair twice, makes no join, and loses no paddock that passes today.
-- That plan is also the best: no other choice that keeps those rules restores more paddocks, or as many for less. Ties go to the fewest repairs, and then to the least shortfall. The proof leaves out sets with two repairs that clash. Only two replacements for one energizer clash, but that part is only tested.
+- That plan is also the best: no other choice that keeps those rules restores more paddocks, or as many for less. Ties go to the fewest repairs, and then to the least shortfall. The proof leaves out sets in which one repair would undo another. Only two replacements for one energizer do that, but that part is only tested.
 
 A plan from a search is checked on every call: if it were over the budget, had a repair twice, made a join or lost a paddock, the program would crash and not print it.
 

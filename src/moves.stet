@@ -1,5 +1,8 @@
 // The ways that a search gets from one choice of repairs to another. A move is one repair, or a few
-// that only work together. Making it drops any rivals that it clashes with.
+// that only work together. Making it drops any repairs that it clashes with.
+//
+// Repairs clash if they can't all be bought, whatever the budget. Either two of them are
+// alternatives, as replacements for one energizer are, or they're feeds that would make a join.
 import graph
 import ./choices
 import ./farm { Dollars, Farm, Money }

@@ -32,7 +32,7 @@ test "fitting repairs in by halves gives what taking them one by one does" (keys
   expect fit_in(farm, [], offered) == taken
 }
 
-test "a move takes the place of its rivals, and of nothing else" {
+test "a move takes the place of what it clashes with, and of nothing else" {
   farm = farm_file.parse(text)
   expect make(farm, [3, 4], [7]) == [[3, 4, 7]]
   expect make(farm, [3, 4, 7], [4]) == [[3, 7]]

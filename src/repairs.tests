@@ -39,7 +39,7 @@ test "a proposed run between two energizers is refused" {
   expect check_wiring(farm) fails wiring.Refusal.joined("main", "solar", ["run feed (proposed)"])
 }
 
-test "only two new energizers for one fence are alternatives" {
+test "only two replacements for one energizer are alternatives" {
   (a, b, expected) = each(
     ("rewire race creek ohms-per-km=11", "rewire creek ohms-per-km=20", false),
     ("rewire race ohms-per-km=11", "rewire creek ohms-per-km=20", false),
