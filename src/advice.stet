@@ -5,11 +5,12 @@ import ./farm { Dollars, Farm, Money }
 import ./plan
 import ./repairs
 import ./report { volts_text }
+import ./safety
 import ./survey { Finding }
 import ./trial
 
 pub fn of(farm: Farm, today: [Finding], budget: Dollars, tries: Int) -> Text {
-  claim if repairs.stays_safe(farm) { succeeds }
+  claim if safety.stays_safe(farm) { succeeds }
 
   // The warning is always part of it, whatever the budget and the plan.
   claim if succeeds {
@@ -25,10 +26,10 @@ pub fn of(farm: Farm, today: [Finding], budget: Dollars, tries: Int) -> Text {
 
 fn warning(farm: Farm) -> Text {
   // There's one just when the quotes, all taken together, would make a join.
-  claim result.is_empty() == repairs.are_safe(farm, repairs.everything(farm))
+  claim result.is_empty() == safety.are_safe(farm, repairs.everything(farm))
 
-  join = repairs.join_by_all(farm) else return ""
-  if repairs.join_by_runs(farm) is some(by_runs) {
+  join = safety.join_by_all(farm) else return ""
+  if safety.join_by_runs(farm) is some(by_runs) {
     return "Warning: with every proposed run built, {by_runs}.\n"
   }
 
@@ -38,7 +39,7 @@ fn warning(farm: Farm) -> Text {
 fn dollars_text(amount: Money) -> Text { "${amount.text().with_commas()}" }
 
 fn ranking(farm: Farm, today: [Finding], budget: Dollars) -> Text {
-  claim if repairs.stays_safe(farm) { succeeds }
+  claim if safety.stays_safe(farm) { succeeds }
 
   var rows: List<List<Text>> = [["Rank", "Repair", "Cost", "Restores", "Loses", "Still short"]]
   for i, alone in trial.rank(farm, today, budget) {
@@ -65,7 +66,7 @@ fn ranking(farm: Farm, today: [Finding], budget: Dollars) -> Text {
 }
 
 fn recommendation(farm: Farm, today: [Finding], budget: Dollars, tries: Int) -> Text {
-  claim if repairs.stays_safe(farm) { succeeds }
+  claim if safety.stays_safe(farm) { succeeds }
 
   if today.all(finding => finding.passes) { return "No paddock needs restoring.\n" }
 

@@ -11,8 +11,8 @@ import ./farm_file
 import ./fit
 import ./plan
 import ./readings
-import ./repairs
 import ./report
+import ./safety
 import ./scaling
 import ./survey { Survey }
 
@@ -34,7 +34,7 @@ pub fn answer(text: Str, budget: Dollars? = none, tries: Tries? = none) -> Text 
   // budget. Nor does a reading that's at fault. Every other farm gets one.
   claim succeeds
     == (farm_file.parse(text) returns farm
-      and repairs.stays_safe(farm)
+      and safety.stays_safe(farm)
       and (farm.readings.is_empty() or readings.check(farm) succeeds))
 
   // Apart from the readings' table, it's all about the scaled farm, which has no readings.
@@ -55,9 +55,9 @@ pub fn answer(text: Str, budget: Dollars? = none, tries: Tries? = none) -> Text 
   }
 
   typed = farm_file.parse(text)
-  repairs.check_wiring(typed)
+  safety.check_wiring(typed)
   scaled = scaling.of(typed)
-  proof repairs.same_wiring_stays_safe(typed, scaled.farm)
+  proof safety.same_wiring_stays_safe(typed, scaled.farm)
   today = survey.of(scaled.farm)
   report.target(scaled.farm)
     + report.readings(scaled.farm, fit.rows(typed.readings, scaled, today))
@@ -65,7 +65,7 @@ pub fn answer(text: Str, budget: Dollars? = none, tries: Tries? = none) -> Text 
 }
 
 fn fence_and_advice(farm: Farm, today: Survey, budget: Dollars?, tries: Tries?) -> Text {
-  claim if repairs.stays_safe(farm) { succeeds }
+  claim if safety.stays_safe(farm) { succeeds }
 
   // It's the report on that farm as it is today, and then the advice for that budget.
   claim if succeeds {

@@ -2,6 +2,7 @@
 import ./choices { allows }
 import ./farm { Dollars, Farm }
 import ./repairs
+import ./safety
 import ./search
 import ./survey { Finding }
 import ./trial { Trial }
@@ -20,7 +21,7 @@ pub fn usual_tries(farm: Farm) -> Int {
 
 // Tries every choice, if there are no more than `tries`, and otherwise searches among them.
 pub fn pick(farm: Farm, budget: Dollars, tries: Int) -> Plan {
-  claim if repairs.stays_safe(farm) { succeeds }
+  claim if safety.stays_safe(farm) { succeeds }
 
   claim if succeeds and tries >= 1 {
     result.is_certain == not choices.are_more_than(farm, budget, tries)
@@ -73,7 +74,7 @@ spec fn beats(rival: Trial, best: Trial) -> Bool {
 
 // One of the candidates has to be allowed and lose no paddock, as doing nothing does.
 fn best_of(farm: Farm, today: [Finding], budget: Dollars, candidates: [List<Size>]) -> Trial {
-  claim if repairs.stays_safe(farm) { succeeds }
+  claim if safety.stays_safe(farm) { succeeds }
   claim if succeeds {
     allows(farm, budget, result.chosen)
       and result.lost == 0

@@ -1,7 +1,7 @@
 // Checks the readings against today's wiring, and says what they ask of the fence.
 import ./farm { Farm, Amps, Ground, Reading, Volts }
-import ./power_tree { PowerTree }
 import ./joins { Link }
+import ./power_tree { PowerTree }
 import ./statement { Mistake }
 import ./supply { Supply }
 

@@ -3,8 +3,8 @@
 import ./circuit
 import ./factor as factors { Factor }
 import ./farm { Farm, Ground, Run, Stake, Volts, WetDry }
-import ./power_tree { PowerTree }
 import ./joins
+import ./power_tree { PowerTree }
 import ./readings { Targets }
 import ./subcircuit { Subcircuit }
 import ./supply

@@ -12,6 +12,7 @@
 import ./choices
 import ./farm { Dollars, Farm, Money }
 import ./repairs { is_feed }
+import ./safety
 import ./starts
 import ./supply
 import ./survey { Finding }
@@ -38,7 +39,7 @@ type Search {
 
 // It always finishes a sweep, so it may go over `tries`.
 pub fn propose(farm: Farm, today: [Finding], budget: Dollars, tries: Int) -> List<Size> {
-  claim if repairs.stays_safe(farm) { succeeds }
+  claim if safety.stays_safe(farm) { succeeds }
 
   nothing = trial.of(farm, today, [])
   var search = Search { farm, today, budget, best: nothing }
@@ -68,7 +69,7 @@ pub fn propose(farm: Farm, today: [Finding], budget: Dollars, tries: Int) -> Lis
 
 // Goes from a full choice to the empty one, giving up whatever would be missed least.
 fn Search.pare_down(edit self, take from: Trial) {
-  claim if repairs.stays_safe(old @farm) and repairs.are_safe(old @farm, (old from).chosen) {
+  claim if safety.stays_safe(old @farm) and safety.are_safe(old @farm, (old from).chosen) {
     succeeds
   }
 
@@ -76,7 +77,7 @@ fn Search.pare_down(edit self, take from: Trial) {
 
   @consider(from)
   while not from.chosen.is_empty() {
-    invariant if repairs.are_safe(@farm, (old from).chosen) { repairs.are_safe(@farm, from.chosen) }
+    invariant if safety.are_safe(@farm, (old from).chosen) { safety.are_safe(@farm, from.chosen) }
 
     fewer = from.chosen.map(repair => without(@farm, from.chosen, repair))
     losses = trial.of_each(@farm, @today, fewer).map(next => loss(@farm, @budget, from, next))
@@ -97,8 +98,8 @@ fn Search.pare_down(edit self, take from: Trial) {
 
 // Giving up a switch or a feed also saves whatever was to be spent on the wire that it fed.
 fn without(farm: Farm, chosen: [Size], repair: Size) -> List<Size> {
-  claim if repairs.are_safe(farm, chosen) { repairs.are_safe(farm, result) } by {
-    repairs.fewer_are_safe(farm, result, chosen)
+  claim if safety.are_safe(farm, chosen) { safety.are_safe(farm, result) } by {
+    safety.fewer_are_safe(farm, result, chosen)
   }
 
   rest = chosen.filter(each => each != repair)
@@ -125,7 +126,7 @@ fn loss(farm: Farm, budget: Money, before: Trial, after: Trial) -> (Bool, Int, F
 }
 
 fn Search.sweep(edit self) {
-  claim if repairs.stays_safe(old @farm) { succeeds }
+  claim if safety.stays_safe(old @farm) { succeeds }
   claim identical(@farm, old @farm)
 
   var band = 0
@@ -143,7 +144,7 @@ fn Search.sweep(edit self) {
 
 // Goes on until no neighbour beats the best plan, which leaves it with no needless repair.
 fn Search.polish(edit self) {
-  claim if repairs.stays_safe(old @farm) { succeeds }
+  claim if safety.stays_safe(old @farm) { succeeds }
   claim identical(@farm, old @farm)
 
   loop {
@@ -154,7 +155,7 @@ fn Search.polish(edit self) {
 }
 
 fn Search.explore(edit self, from: [Size]) {
-  claim if repairs.stays_safe(old @farm) { succeeds }
+  claim if safety.stays_safe(old @farm) { succeeds }
   claim identical(@farm, old @farm)
 
   var fresh = List<List<Size>>()

@@ -6,6 +6,7 @@ import ./farm { Change, Dollars, Farm, Repair }
 import ./joins { Link }
 import ./moves { fit_in }
 import ./repairs
+import ./safety
 import ./supply { Supply }
 import ./survey { Finding }
 import ./trial { Trial }
@@ -15,7 +16,7 @@ import ./wiring
 // dearest needn't be the ones that work. So each that was left out is tried in place of those that
 // it would make a join with.
 pub fn fullest(farm: Farm, today: [Finding], budget: Dollars) -> Trial {
-  claim if repairs.stays_safe(farm) { succeeds and repairs.are_safe(farm, result.chosen) }
+  claim if safety.stays_safe(farm) { succeeds and safety.are_safe(farm, result.chosen) }
 
   var best = trial.of(farm, today, all_affordable(farm, budget))
   others = best.chosen.filter(repair => not repairs.is_feed(farm.repairs[repair].change))
@@ -42,7 +43,7 @@ pub fn fullest(farm: Farm, today: [Finding], budget: Dollars) -> Trial {
 
 // Every repair that the budget would cover by itself, with the dearest of any that clash.
 fn all_affordable(farm: Farm, budget: Dollars) -> List<Size> {
-  claim if repairs.stays_safe(farm) { repairs.are_safe(farm, result) }
+  claim if safety.stays_safe(farm) { safety.are_safe(farm, result) }
 
   affordable = choices.by_price(farm, budget).within
   fit_in(farm, [], affordable.sorted_by(each => -farm.repairs[each].cost.units))
@@ -63,7 +64,7 @@ type Climber { farm: read Farm, today: [Finding], tries: Int = 0 }
 // It leaves out any repair that's over the budget by itself. It always finishes a climb, so it may
 // go over `tries`.
 pub fn ideal(farm: Farm, today: [Finding], budget: Dollars, tries: Int) -> Ideal {
-  claim if repairs.stays_safe(farm) { succeeds and repairs.are_safe(farm, result.best.chosen) }
+  claim if safety.stays_safe(farm) { succeeds and safety.are_safe(farm, result.best.chosen) }
 
   supplies = supply.trace(farm)
   affordable = choices.by_price(farm, budget).within
@@ -194,5 +195,5 @@ fn step(farm: Farm, today: [Finding], from: Trial, move: [Size], held: [Size] = 
 }
 
 spec fn is_sound(farm: Farm, chosen: [Size]) -> Bool {
-  repairs.stays_safe(farm) and repairs.are_safe(farm, chosen)
+  safety.stays_safe(farm) and safety.are_safe(farm, chosen)
 }

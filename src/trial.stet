@@ -4,6 +4,7 @@ import parallel
 import ./choices
 import ./farm { Dollars, Farm, Money }
 import ./repairs
+import ./safety
 import ./survey { Finding }
 
 pub data Trial {
@@ -34,7 +35,7 @@ pub fn Trial.order_as_step(self) -> (Int, Int, Int) { (@lost - @restored, @short
 
 // `today` is the farm's own findings. Fails with a `wiring.Refusal` if the result isn't safe.
 pub fn of(farm: Farm, today: [Finding], chosen: [Size]) -> Trial {
-  claim succeeds == repairs.are_safe(farm, chosen)
+  claim succeeds == safety.are_safe(farm, chosen)
   claim if succeeds {
     result.chosen == chosen
       and result.cost == repairs.price(farm, chosen)
@@ -71,7 +72,7 @@ pub fn of(farm: Farm, today: [Finding], chosen: [Size]) -> Trial {
 
 // Tries them side by side, on all the cores.
 pub fn of_each(farm: Farm, today: [Finding], candidates: [List<Size>]) -> List<Trial> {
-  claim if (every chosen in candidates { repairs.are_safe(farm, chosen) }) { succeeds }
+  claim if (every chosen in candidates { safety.are_safe(farm, chosen) }) { succeeds }
   claim if succeeds {
     result.size == candidates.size and every i, chosen in candidates {
       result[i].chosen == chosen and of(farm, today, chosen) == result[i]
@@ -105,7 +106,7 @@ pub fn shortfall(farm: Farm, findings: [Finding]) -> Int {
 // Tries each repair within the budget by itself. Those that lose no paddock come first. Then they
 // go by most restored, least shortfall and least cost.
 pub fn rank(farm: Farm, today: [Finding], budget: Dollars) -> List<Trial> {
-  claim if repairs.stays_safe(farm) { succeeds }
+  claim if safety.stays_safe(farm) { succeeds }
   claim if succeeds {
     every alone in result {
       alone.chosen.size == 1 and of(farm, today, alone.chosen) == alone
@@ -127,9 +128,9 @@ pub fn rank(farm: Farm, today: [Finding], budget: Dollars) -> List<Trial> {
   affordable = choices.by_price(farm, budget).within
   singles: List<List<Size>> = affordable.map(repair => [repair])
   prove every i, chosen in singles {
-    if repairs.stays_safe(farm) { repairs.are_safe(farm, chosen) }
+    if safety.stays_safe(farm) { safety.are_safe(farm, chosen) }
   } by {
-    repairs.fewer_are_safe(farm, chosen, [affordable[i]])
+    safety.fewer_are_safe(farm, chosen, [affordable[i]])
   }
 
   trials = of_each(farm, today, singles)

@@ -3,10 +3,10 @@
 import ../farm { Dollars, Money }
 import ../farm_file
 import ../main { answer }
-import ./spread { reached }
 import ../plan
-import ../repairs
+import ../safety
 import ../survey
+import ./spread { reached }
 
 // Each of the blocks is dead today, and there's an open switch between the last two.
 type Block = gully | ridge | swamp | drain
@@ -109,9 +109,9 @@ test "no plan makes a join, and the best is the best of the sets that don't" (
 ) {
   quotes = feeds.map(((from, to, cost)) => Quote { work: :run(:terminal(from), to), cost }) + others
   farm = farm_file.parse(farm_text([]) + offers_text(quotes))
-  repairs.check_wiring(farm)
+  safety.check_wiring(farm)
   runs = quotes.filter(quote => quote.work is :run(_, _))
-  expect (repairs.join_by_runs(farm) is not none) == makes_a_join(runs)
+  expect (safety.join_by_runs(farm) is not none) == makes_a_join(runs)
 
   safe =
     subsets(quotes).filter(set => set.sum(quote => quote.cost) <= budget and not makes_a_join(set))

@@ -4,6 +4,7 @@ import ../farm_file
 import ../main { answer }
 import ../repairs
 import ../report
+import ../safety
 import ../sample_farms { home_farm }
 import ../scaling
 import ../survey
@@ -75,7 +76,7 @@ test "new energizers change nothing until they're bought, and are then as if typ
   choices: List<List<Size>> = [[], [0], [1], [0, 1]]
   for chosen in choices {
     expected = paddock_table(scaled(today + chosen.map(i => typed[i]).join("")))
-    expect repairs.can_make(farm, chosen) == (expected is not none)
+    expect safety.can_make(farm, chosen) == (expected is not none)
     expect paddock_table(repairs.apply(farm, chosen)) == expected
 
     mirrored: List<Size> = chosen.reversed().map(i => 1 - i)

@@ -4,8 +4,8 @@ import ../factor { Thousandths }
 import ../farm { Ground, Tenths }
 import ../farm_file
 import ../main
-import ./spread
 import ../survey
+import ./spread
 
 // Post 0 is the shed. Wire i leads to post i + 1 from an earlier one, and the last wire may make a
 // loop. Each post may have a stake, and the earth's stakes are at the ends of an earth wire.

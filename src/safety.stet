@@ -1,0 +1,94 @@
+// Checks repairs for joins, by the rule in wiring.stet.
+part proofs/safety
+
+import ./effects
+import ./farm { Energizer, Farm }
+import ./joins { Link, are_joined }
+import ./repairs
+import ./wiring
+
+// Says that with these repairs made, no two energizers would be joined, and none shorted out.
+pub spec fn are_safe(farm: Farm, chosen: [Size]) -> Bool {
+  opaque
+
+  claim if effects.new_runs(farm, chosen).size == 0
+      and effects.new_energizers(farm, chosen).size == 0 {
+    result == wiring.is_safe(farm)
+  }
+
+  wiring.keeps_apart(links_after(farm, chosen), energizers_after(farm, chosen))
+}
+
+spec fn energizers_after(farm: Farm, chosen: [Size]) -> [Energizer] {
+  farm.energizers + effects.new_energizers(farm, chosen)
+}
+
+spec fn links_after(farm: Farm, chosen: [Size]) -> [Link] {
+  wiring.links_of(farm) + effects.new_runs(farm, chosen).map(run => run.ends)
+}
+
+// This is asked of every choice, so it doesn't build the repaired farm.
+pub fn can_make(farm: Farm, chosen: [Size]) -> Bool {
+  claim result == are_safe(farm, chosen)
+
+  links: List<Link> = chosen.filter_map(repair => if farm.repairs[repair].change is :run(run) {
+    run.ends
+  } else {
+    none
+  })
+
+  energizers: List<Energizer> = chosen.filter_map(repair => {
+    if farm.repairs[repair].change is :energizer(energizer, _) { energizer } else { none }
+  })
+
+  prove links == effects.new_runs(farm, chosen).map(run => run.ends)
+  wiring.can_add(farm, links, energizers)
+}
+
+// Says that the wiring is safe today, and would be after any one repair, whatever it costs.
+pub spec fn stays_safe(farm: Farm) -> Bool {
+  wiring.is_safe(farm) and every repair in 0..farm.repairs.size { are_safe(farm, [repair]) }
+}
+
+// Checks today's wiring, and then that with each repair by itself.
+pub fn check_wiring(farm: Farm) {
+  claim succeeds == stays_safe(farm)
+
+  wiring.check(farm)
+
+  // Leaving repairs out joins nothing, so this one look is enough for most farms.
+  all = repairs.everything(farm)
+  if can_make(farm, all) {
+    prove every repair in 0..farm.repairs.size { are_safe(farm, [repair]) } by {
+      fewer_are_safe(farm, [repair], all)
+    }
+
+    return
+  }
+
+  for repair, offer in farm.repairs {
+    if repairs.is_feed(offer.change) and not can_make(farm, [repair]) {
+      wiring.check(repairs.apply(farm, [repair]))
+    }
+  }
+}
+
+// The join that all the repairs would make together, whatever they cost.
+pub fn join_by_all(farm: Farm) -> wiring.Refusal? {
+  claim (result is none) == are_safe(farm, repairs.everything(farm))
+
+  wiring.check(repairs.apply(farm, repairs.everything(farm))) catch refusal { return refusal }
+  none
+}
+
+// The join that all the proposed runs would make together, whatever they cost, between today's
+// energizers.
+pub fn join_by_runs(farm: Farm) -> wiring.Refusal? {
+  claim (result is none)
+    == wiring.keeps_apart(links_after(farm, repairs.everything(farm)), farm.energizers)
+
+  runs = repairs.everything(farm).filter(repair => farm.repairs[repair].change is :run(_))
+  proof only_runs_add_wire(farm, repairs.everything(farm))
+  wiring.check(repairs.apply(farm, runs)) catch refusal { return refusal }
+  none
+}
