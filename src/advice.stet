@@ -5,12 +5,12 @@ import ./farm { Dollars, Farm, Money }
 import ./plan
 import ./repairs
 import ./report { volts_text }
-import ./safety
+import ./safety { has_no_join_after, has_no_join_after_any_one }
 import ./survey { Finding }
 import ./trial
 
 pub fn of(farm: Farm, today: [Finding], budget: Dollars, tries: Int) -> Text {
-  claim if safety.stays_safe(farm) { succeeds }
+  claim if has_no_join_after_any_one(farm) { succeeds }
 
   // The warning is always part of it, whatever the budget and the plan.
   claim if succeeds {
@@ -26,7 +26,7 @@ pub fn of(farm: Farm, today: [Finding], budget: Dollars, tries: Int) -> Text {
 
 fn warning(farm: Farm) -> Text {
   // There's one just when the quotes, all taken together, would make a join.
-  claim result.is_empty() == safety.are_safe(farm, repairs.everything(farm))
+  claim result.is_empty() == has_no_join_after(farm, repairs.everything(farm))
 
   join = safety.join_by_all(farm) else return ""
   if safety.join_by_runs(farm) is some(by_runs) {
@@ -39,7 +39,7 @@ fn warning(farm: Farm) -> Text {
 fn dollars_text(amount: Money) -> Text { "${amount.text().with_commas()}" }
 
 fn ranking(farm: Farm, today: [Finding], budget: Dollars) -> Text {
-  claim if safety.stays_safe(farm) { succeeds }
+  claim if has_no_join_after_any_one(farm) { succeeds }
 
   var rows: List<List<Text>> = [["Rank", "Repair", "Cost", "Restores", "Loses", "Still short"]]
   for i, alone in trial.rank(farm, today, budget) {
@@ -66,7 +66,7 @@ fn ranking(farm: Farm, today: [Finding], budget: Dollars) -> Text {
 }
 
 fn recommendation(farm: Farm, today: [Finding], budget: Dollars, tries: Int) -> Text {
-  claim if safety.stays_safe(farm) { succeeds }
+  claim if has_no_join_after_any_one(farm) { succeeds }
 
   if today.all(finding => finding.passes) { return "No paddock needs restoring.\n" }
 

@@ -1,7 +1,7 @@
 // The choices of repairs that a budget allows. Repairs that would join energizers aren't one.
 import ./farm { Dollars, Farm, Money }
 import ./repairs { are_alternatives }
-import ./safety
+import ./safety { has_no_join_after }
 
 pub spec fn cents(farm: Farm, chosen: [Size]) -> Int {
   chosen.sum(repair => if farm.repairs.get(repair) is some(offer) { offer.cost.units } else { 0 })
@@ -17,7 +17,7 @@ pub spec fn allows(farm: Farm, budget: Dollars, chosen: [Size]) -> Bool {
       }
     })
     and cents(farm, chosen) <= budget.units
-    and safety.are_safe(farm, chosen)
+    and has_no_join_after(farm, chosen)
 }
 
 pub fn is_allowed(farm: Farm, budget: Dollars, chosen: [Size]) -> Bool {
@@ -93,7 +93,7 @@ spec fn are_before(listed: [List<Size>], end: Int) -> Bool {
 
 // Lists every choice that's allowed, or returns none if there are more than `limit`.
 pub fn all(farm: Farm, budget: Dollars, limit: Int) -> List<List<Size>>? {
-  proved require safety.are_safe(farm, [])
+  proved require has_no_join_after(farm, [])
   claim if result is some(listed) {
     every chosen: List<Size> {
       if allows(farm, budget, chosen) { listed.has(chosen) }
@@ -185,12 +185,12 @@ proof fn one_more_repair(
   claim has_all_before(farm, budget, listed + longer, repair + 1)
 
   prove every chosen: List<Size> {
-    if chosen.size > 0 and safety.are_safe(farm, chosen) {
-      safety.are_safe(farm, chosen[..chosen.size - 1])
+    if chosen.size > 0 and has_no_join_after(farm, chosen) {
+      has_no_join_after(farm, chosen[..chosen.size - 1])
     }
   } by {
     if chosen.size > 0 {
-      safety.fewer_are_safe(farm, chosen[..chosen.size - 1], chosen)
+      safety.fewer_make_no_join(farm, chosen[..chosen.size - 1], chosen)
     }
   }
 }

@@ -34,7 +34,7 @@ pub fn answer(text: Str, budget: Dollars? = none, tries: Tries? = none) -> Text 
   // budget. Nor does a reading that's at fault. Every other farm gets one.
   claim succeeds
     == (farm_file.parse(text) returns farm
-      and safety.stays_safe(farm)
+      and safety.has_no_join_after_any_one(farm)
       and (farm.readings.is_empty() or readings.check(farm) succeeds))
 
   // Apart from the readings' table, it's all about the scaled farm, which has no readings.
@@ -57,7 +57,7 @@ pub fn answer(text: Str, budget: Dollars? = none, tries: Tries? = none) -> Text 
   typed = farm_file.parse(text)
   safety.check_wiring(typed)
   scaled = scaling.of(typed)
-  proof safety.same_wiring_stays_safe(typed, scaled.farm)
+  proof safety.same_wiring_same_joins(typed, scaled.farm)
   today = survey.of(scaled.farm)
   report.target(scaled.farm)
     + report.readings(scaled.farm, fit.rows(typed.readings, scaled, today))
@@ -65,7 +65,7 @@ pub fn answer(text: Str, budget: Dollars? = none, tries: Tries? = none) -> Text 
 }
 
 fn fence_and_advice(farm: Farm, today: Survey, budget: Dollars?, tries: Tries?) -> Text {
-  claim if safety.stays_safe(farm) { succeeds }
+  claim if safety.has_no_join_after_any_one(farm) { succeeds }
 
   // It's the report on that farm as it is today, and then the advice for that budget.
   claim if succeeds {

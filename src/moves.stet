@@ -7,14 +7,14 @@ import graph
 import ./choices
 import ./farm { Dollars, Farm, Money }
 import ./joins { Link }
-import ./safety
+import ./safety { has_no_join_after }
 import ./supply
 
 pub const no_limit: Dollars = Money.units(Int.max_value())
 
 // Adds each offered repair in turn, unless it clashes with those that are taken by then.
 pub fn fit_in(farm: Farm, taken: [Size], offered: [Size]) -> List<Size> {
-  claim if safety.are_safe(farm, taken) { safety.are_safe(farm, result) }
+  claim if has_no_join_after(farm, taken) { has_no_join_after(farm, result) }
 
   // Few of them clash, so they're offered in halves and not one by one.
   all = (taken + offered).sorted()
@@ -26,12 +26,12 @@ pub fn fit_in(farm: Farm, taken: [Size], offered: [Size]) -> List<Size> {
 
 // Where a move leads. If its repairs are all chosen already, it gives them up.
 pub fn make(farm: Farm, from: [Size], move: [Size]) -> List<List<Size>> {
-  claim if safety.are_safe(farm, from) and safety.are_safe(farm, []) {
-    every chosen in result { safety.are_safe(farm, chosen) }
+  claim if has_no_join_after(farm, from) and has_no_join_after(farm, []) {
+    every chosen in result { has_no_join_after(farm, chosen) }
   }
 
   rest = from.filter(repair => not move.has(repair))
-  proof safety.fewer_are_safe(farm, rest, from)
+  proof safety.fewer_make_no_join(farm, rest, from)
   if move.all(repair => from.has(repair)) { return [rest] }
 
   taken = fit_in(farm, [], move)

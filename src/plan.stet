@@ -2,7 +2,7 @@
 import ./choices { allows }
 import ./farm { Dollars, Farm }
 import ./repairs
-import ./safety
+import ./safety { has_no_join_after_any_one }
 import ./search
 import ./survey { Finding }
 import ./trial { Trial }
@@ -21,7 +21,7 @@ pub fn usual_tries(farm: Farm) -> Int {
 
 // Tries every choice, if there are no more than `tries`, and otherwise searches among them.
 pub fn pick(farm: Farm, budget: Dollars, tries: Int) -> Plan {
-  claim if safety.stays_safe(farm) { succeeds }
+  claim if has_no_join_after_any_one(farm) { succeeds }
 
   claim if succeeds and tries >= 1 {
     result.is_certain == not choices.are_more_than(farm, budget, tries)
@@ -35,7 +35,7 @@ pub fn pick(farm: Farm, budget: Dollars, tries: Int) -> Plan {
 
   // It joins no two energizers, and shorts none out.
   claim if succeeds and repairs.apply(farm, result.best.chosen) returns after {
-    wiring.is_safe(after)
+    wiring.has_no_join(after)
   }
 
   // No stock gets out because of it.
@@ -44,8 +44,7 @@ pub fn pick(farm: Farm, budget: Dollars, tries: Int) -> Plan {
       and trial.keeps_passing(survey.of(farm).findings, after.findings)
   }
 
-  // No other safe choice within the budget restores more paddocks, or as many for less, or wins the
-  // tie.
+  // No other choice that's allowed restores more paddocks, or as many for less, or wins the tie.
   claim if succeeds and result.is_certain {
     every chosen: List<Size> {
       if allows(farm, budget, chosen)
@@ -74,7 +73,7 @@ spec fn beats(rival: Trial, best: Trial) -> Bool {
 
 // One of the candidates has to be allowed and lose no paddock, as doing nothing does.
 fn best_of(farm: Farm, today: [Finding], budget: Dollars, candidates: [List<Size>]) -> Trial {
-  claim if safety.stays_safe(farm) { succeeds }
+  claim if has_no_join_after_any_one(farm) { succeeds }
   claim if succeeds {
     allows(farm, budget, result.chosen)
       and result.lost == 0

@@ -7,7 +7,7 @@ import ./wiring
 // Returns the farm as it would be after these repairs, with none left on offer.
 pub fn apply(farm: Farm, chosen: [Size]) -> Farm {
   claim effects.are_all_made(farm, chosen, result)
-  claim wiring.is_safe(result) == safety.are_safe(farm, chosen)
+  claim wiring.has_no_join(result) == safety.has_no_join_after(farm, chosen)
 
   var repaired = Farm { ..farm, repairs: [] }, rewired = Set<Size>()
   for at, repair in chosen {
@@ -19,7 +19,7 @@ pub fn apply(farm: Farm, chosen: [Size]) -> Farm {
     make(edit repaired, edit rewired, farm.repairs[repair].change)
   }
 
-  proof safety.safe_once_made(farm, chosen, repaired)
+  proof safety.same_joins_once_made(farm, chosen, repaired)
   repaired
 }
 

@@ -8,12 +8,12 @@ import ./repairs
 import ./wiring
 
 // Says that with these repairs made, no two energizers would be joined, and none shorted out.
-pub spec fn are_safe(farm: Farm, chosen: [Size]) -> Bool {
+pub spec fn has_no_join_after(farm: Farm, chosen: [Size]) -> Bool {
   opaque
 
   claim if effects.new_runs(farm, chosen).size == 0
       and effects.new_energizers(farm, chosen).size == 0 {
-    result == wiring.is_safe(farm)
+    result == wiring.has_no_join(farm)
   }
 
   wiring.keeps_apart(links_after(farm, chosen), energizers_after(farm, chosen))
@@ -29,7 +29,7 @@ spec fn links_after(farm: Farm, chosen: [Size]) -> [Link] {
 
 // This is asked of every choice, so it doesn't build the repaired farm.
 pub fn can_make(farm: Farm, chosen: [Size]) -> Bool {
-  claim result == are_safe(farm, chosen)
+  claim result == has_no_join_after(farm, chosen)
 
   links: List<Link> = chosen.filter_map(repair => if farm.repairs[repair].change is :run(run) {
     run.ends
@@ -45,22 +45,23 @@ pub fn can_make(farm: Farm, chosen: [Size]) -> Bool {
   wiring.can_add(farm, links, energizers)
 }
 
-// Says that the wiring is safe today, and would be after any one repair, whatever it costs.
-pub spec fn stays_safe(farm: Farm) -> Bool {
-  wiring.is_safe(farm) and every repair in 0..farm.repairs.size { are_safe(farm, [repair]) }
+// Says that there's no join today, and would be none after any one repair, whatever it costs.
+pub spec fn has_no_join_after_any_one(farm: Farm) -> Bool {
+  wiring.has_no_join(farm)
+    and every repair in 0..farm.repairs.size { has_no_join_after(farm, [repair]) }
 }
 
 // Checks today's wiring, and then that with each repair by itself.
 pub fn check_wiring(farm: Farm) {
-  claim succeeds == stays_safe(farm)
+  claim succeeds == has_no_join_after_any_one(farm)
 
   wiring.check(farm)
 
   // Leaving repairs out joins nothing, so this one look is enough for most farms.
   all = repairs.everything(farm)
   if can_make(farm, all) {
-    prove every repair in 0..farm.repairs.size { are_safe(farm, [repair]) } by {
-      fewer_are_safe(farm, [repair], all)
+    prove every repair in 0..farm.repairs.size { has_no_join_after(farm, [repair]) } by {
+      fewer_make_no_join(farm, [repair], all)
     }
 
     return
@@ -75,7 +76,7 @@ pub fn check_wiring(farm: Farm) {
 
 // The join that all the repairs would make together, whatever they cost.
 pub fn join_by_all(farm: Farm) -> wiring.Refusal? {
-  claim (result is none) == are_safe(farm, repairs.everything(farm))
+  claim (result is none) == has_no_join_after(farm, repairs.everything(farm))
 
   wiring.check(repairs.apply(farm, repairs.everything(farm))) catch refusal { return refusal }
   none

@@ -12,7 +12,7 @@
 import ./choices
 import ./farm { Dollars, Farm, Money }
 import ./repairs { is_feed }
-import ./safety
+import ./safety { has_no_join_after, has_no_join_after_any_one }
 import ./starts
 import ./supply
 import ./survey { Finding }
@@ -39,7 +39,7 @@ type Search {
 
 // It always finishes a sweep, so it may go over `tries`.
 pub fn propose(farm: Farm, today: [Finding], budget: Dollars, tries: Int) -> List<Size> {
-  claim if safety.stays_safe(farm) { succeeds }
+  claim if has_no_join_after_any_one(farm) { succeeds }
 
   nothing = trial.of(farm, today, [])
   var search = Search { farm, today, budget, best: nothing }
@@ -69,7 +69,8 @@ pub fn propose(farm: Farm, today: [Finding], budget: Dollars, tries: Int) -> Lis
 
 // Goes from a full choice to the empty one, giving up whatever would be missed least.
 fn Search.pare_down(edit self, take from: Trial) {
-  claim if safety.stays_safe(old @farm) and safety.are_safe(old @farm, (old from).chosen) {
+  claim if has_no_join_after_any_one(old @farm)
+      and has_no_join_after(old @farm, (old from).chosen) {
     succeeds
   }
 
@@ -77,7 +78,9 @@ fn Search.pare_down(edit self, take from: Trial) {
 
   @consider(from)
   while not from.chosen.is_empty() {
-    invariant if safety.are_safe(@farm, (old from).chosen) { safety.are_safe(@farm, from.chosen) }
+    invariant if has_no_join_after(@farm, (old from).chosen) {
+      has_no_join_after(@farm, from.chosen)
+    }
 
     fewer = from.chosen.map(repair => without(@farm, from.chosen, repair))
     losses = trial.of_each(@farm, @today, fewer).map(next => loss(@farm, @budget, from, next))
@@ -98,8 +101,8 @@ fn Search.pare_down(edit self, take from: Trial) {
 
 // Giving up a switch or a feed also saves whatever was to be spent on the wire that it fed.
 fn without(farm: Farm, chosen: [Size], repair: Size) -> List<Size> {
-  claim if safety.are_safe(farm, chosen) { safety.are_safe(farm, result) } by {
-    safety.fewer_are_safe(farm, result, chosen)
+  claim if has_no_join_after(farm, chosen) { has_no_join_after(farm, result) } by {
+    safety.fewer_make_no_join(farm, result, chosen)
   }
 
   rest = chosen.filter(each => each != repair)
@@ -126,7 +129,7 @@ fn loss(farm: Farm, budget: Money, before: Trial, after: Trial) -> (Bool, Int, F
 }
 
 fn Search.sweep(edit self) {
-  claim if safety.stays_safe(old @farm) { succeeds }
+  claim if has_no_join_after_any_one(old @farm) { succeeds }
   claim identical(@farm, old @farm)
 
   var band = 0
@@ -144,7 +147,7 @@ fn Search.sweep(edit self) {
 
 // Goes on until no neighbour beats the best plan, which leaves it with no needless repair.
 fn Search.polish(edit self) {
-  claim if safety.stays_safe(old @farm) { succeeds }
+  claim if has_no_join_after_any_one(old @farm) { succeeds }
   claim identical(@farm, old @farm)
 
   loop {
@@ -155,7 +158,7 @@ fn Search.polish(edit self) {
 }
 
 fn Search.explore(edit self, from: [Size]) {
-  claim if safety.stays_safe(old @farm) { succeeds }
+  claim if has_no_join_after_any_one(old @farm) { succeeds }
   claim identical(@farm, old @farm)
 
   var fresh = List<List<Size>>()

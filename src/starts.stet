@@ -6,7 +6,7 @@ import ./farm { Change, Dollars, Farm, Repair }
 import ./joins { Link }
 import ./moves { fit_in }
 import ./repairs
-import ./safety
+import ./safety { has_no_join_after, has_no_join_after_any_one }
 import ./supply { Supply }
 import ./survey { Finding }
 import ./trial { Trial }
@@ -16,7 +16,7 @@ import ./wiring
 // dearest needn't be the ones that work. So each that was left out is tried in place of those that
 // it would make a join with.
 pub fn fullest(farm: Farm, today: [Finding], budget: Dollars) -> Trial {
-  claim if safety.stays_safe(farm) { succeeds and safety.are_safe(farm, result.chosen) }
+  claim if has_no_join_after_any_one(farm) { succeeds and has_no_join_after(farm, result.chosen) }
 
   var best = trial.of(farm, today, all_affordable(farm, budget))
   others = best.chosen.filter(repair => not repairs.is_feed(farm.repairs[repair].change))
@@ -43,7 +43,7 @@ pub fn fullest(farm: Farm, today: [Finding], budget: Dollars) -> Trial {
 
 // Every repair that the budget would cover by itself, with the dearest of any that clash.
 fn all_affordable(farm: Farm, budget: Dollars) -> List<Size> {
-  claim if safety.stays_safe(farm) { safety.are_safe(farm, result) }
+  claim if has_no_join_after_any_one(farm) { has_no_join_after(farm, result) }
 
   affordable = choices.by_price(farm, budget).within
   fit_in(farm, [], affordable.sorted_by(each => -farm.repairs[each].cost.units))
@@ -64,7 +64,9 @@ type Climber { farm: read Farm, today: [Finding], tries: Int = 0 }
 // It leaves out any repair that's over the budget by itself. It always finishes a climb, so it may
 // go over `tries`.
 pub fn ideal(farm: Farm, today: [Finding], budget: Dollars, tries: Int) -> Ideal {
-  claim if safety.stays_safe(farm) { succeeds and safety.are_safe(farm, result.best.chosen) }
+  claim if has_no_join_after_any_one(farm) {
+    succeeds and has_no_join_after(farm, result.best.chosen)
+  }
 
   supplies = supply.trace(farm)
   affordable = choices.by_price(farm, budget).within
@@ -113,9 +115,9 @@ fn Climber.try_all(
   budget: Dollars,
   limit: Int,
 ) -> Trial? {
-  proved require wiring.is_safe(@farm)
-  claim if is_sound(old @farm, settled) {
-    succeeds and if result is some(best) { is_sound(@farm, best.chosen) }
+  proved require wiring.has_no_join(@farm)
+  claim if can_climb_from(old @farm, settled) {
+    succeeds and if result is some(best) { can_climb_from(@farm, best.chosen) }
   }
 
   claim identical(@farm, old @farm)
@@ -133,7 +135,7 @@ fn Climber.try_all(
 // A climb stops short where a move only pays after others, as a better feed may once a swamp is
 // shut off again. So it then forces each change of wiring in turn, and climbs on from there.
 fn Climber.search(edit self, settled: [Size], options: [Size], tries: Int) -> Trial {
-  claim if is_sound(old @farm, settled) { succeeds and is_sound(@farm, result.chosen) }
+  claim if can_climb_from(old @farm, settled) { succeeds and can_climb_from(@farm, result.chosen) }
   claim identical(@farm, old @farm)
 
   before = @tries
@@ -164,11 +166,14 @@ fn is_wiring(change: Change) -> Bool {
 
 // Makes moves until none does any good, but leaves the `held` repairs as they are.
 fn Climber.climb(edit self, take from: Trial, all_moves: [List<Size>], held: [Size] = []) -> Trial {
-  claim if is_sound(old @farm, (old from).chosen) { succeeds and is_sound(@farm, result.chosen) }
+  claim if can_climb_from(old @farm, (old from).chosen) {
+    succeeds and can_climb_from(@farm, result.chosen)
+  }
+
   claim identical(@farm, old @farm)
 
   loop {
-    invariant if is_sound(@farm, (old from).chosen) { is_sound(@farm, from.chosen) }
+    invariant if can_climb_from(@farm, (old from).chosen) { can_climb_from(@farm, from.chosen) }
 
     orders = parallel.map(all_moves, move => step(@farm, @today, from, move, held).order_as_fence())
     gains = List
@@ -187,13 +192,14 @@ fn Climber.climb(edit self, take from: Trial, all_moves: [List<Size>], held: [Si
 
 // Where a move leads, for better or worse. It isn't made if it would disturb what's `held`.
 fn step(farm: Farm, today: [Finding], from: Trial, move: [Size], held: [Size] = []) -> Trial {
-  claim if is_sound(farm, from.chosen) { succeeds and is_sound(farm, result.chosen) }
+  claim if can_climb_from(farm, from.chosen) { succeeds and can_climb_from(farm, result.chosen) }
 
   candidates = moves.make(farm, from.chosen, move)
     .filter(chosen => held.all(repair => chosen.has(repair) == from.chosen.has(repair)))
   trial.of_each(farm, today, candidates).min_by(tried => tried.order_as_fence()) else from
 }
 
-spec fn is_sound(farm: Farm, chosen: [Size]) -> Bool {
-  safety.stays_safe(farm) and safety.are_safe(farm, chosen)
+// Says that neither these repairs nor any one by itself would make a join, so no try is refused.
+spec fn can_climb_from(farm: Farm, chosen: [Size]) -> Bool {
+  has_no_join_after_any_one(farm) and has_no_join_after(farm, chosen)
 }

@@ -19,9 +19,9 @@ pub fn Survey.circuit(self, ground: Ground) -> read Circuit {
   }
 }
 
-// Fails with a `wiring.Refusal` if the wiring isn't safe.
+// Fails with a `wiring.Refusal` if the wiring has a join.
 pub fn of(farm: Farm) -> Survey {
-  claim succeeds == wiring.is_safe(farm)
+  claim succeeds == wiring.has_no_join(farm)
   claim if succeeds {
     identical(result.wet, circuits.solve(farm, supply.trace(farm), :wet))
       and identical(result.dry, circuits.solve(farm, supply.trace(farm), :dry))

@@ -4,7 +4,7 @@ import parallel
 import ./choices
 import ./farm { Dollars, Farm, Money }
 import ./repairs
-import ./safety
+import ./safety { has_no_join_after, has_no_join_after_any_one }
 import ./survey { Finding }
 
 pub data Trial {
@@ -33,9 +33,9 @@ pub fn Trial.order_as_fence(self) -> (Int, Int, Int) { (@lost, -@restored, @shor
 // next paddock is to passing.
 pub fn Trial.order_as_step(self) -> (Int, Int, Int) { (@lost - @restored, @shortfall, @cost.units) }
 
-// `today` is the farm's own findings. Fails with a `wiring.Refusal` if the result isn't safe.
+// `today` is the farm's own findings. Fails with a `wiring.Refusal` if it makes a join.
 pub fn of(farm: Farm, today: [Finding], chosen: [Size]) -> Trial {
-  claim succeeds == safety.are_safe(farm, chosen)
+  claim succeeds == has_no_join_after(farm, chosen)
   claim if succeeds {
     result.chosen == chosen
       and result.cost == repairs.price(farm, chosen)
@@ -72,7 +72,7 @@ pub fn of(farm: Farm, today: [Finding], chosen: [Size]) -> Trial {
 
 // Tries them side by side, on all the cores.
 pub fn of_each(farm: Farm, today: [Finding], candidates: [List<Size>]) -> List<Trial> {
-  claim if (every chosen in candidates { safety.are_safe(farm, chosen) }) { succeeds }
+  claim if (every chosen in candidates { has_no_join_after(farm, chosen) }) { succeeds }
   claim if succeeds {
     result.size == candidates.size and every i, chosen in candidates {
       result[i].chosen == chosen and of(farm, today, chosen) == result[i]
@@ -106,7 +106,7 @@ pub fn shortfall(farm: Farm, findings: [Finding]) -> Int {
 // Tries each repair within the budget by itself. Those that lose no paddock come first. Then they
 // go by most restored, least shortfall and least cost.
 pub fn rank(farm: Farm, today: [Finding], budget: Dollars) -> List<Trial> {
-  claim if safety.stays_safe(farm) { succeeds }
+  claim if has_no_join_after_any_one(farm) { succeeds }
   claim if succeeds {
     every alone in result {
       alone.chosen.size == 1 and of(farm, today, alone.chosen) == alone
@@ -128,9 +128,9 @@ pub fn rank(farm: Farm, today: [Finding], budget: Dollars) -> List<Trial> {
   affordable = choices.by_price(farm, budget).within
   singles: List<List<Size>> = affordable.map(repair => [repair])
   prove every i, chosen in singles {
-    if safety.stays_safe(farm) { safety.are_safe(farm, chosen) }
+    if has_no_join_after_any_one(farm) { has_no_join_after(farm, chosen) }
   } by {
-    safety.fewer_are_safe(farm, chosen, [affordable[i]])
+    safety.fewer_make_no_join(farm, chosen, [affordable[i]])
   }
 
   trials = of_each(farm, today, singles)

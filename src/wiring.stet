@@ -43,10 +43,10 @@ pub spec fn keeps_apart(links: [Link], energizers: [Energizer]) -> Bool {
   }
 }
 
-pub spec fn is_safe(farm: Farm) -> Bool { keeps_apart(links_of(farm), farm.energizers) }
+pub spec fn has_no_join(farm: Farm) -> Bool { keeps_apart(links_of(farm), farm.energizers) }
 
 pub fn check(farm: Farm) {
-  claim succeeds == is_safe(farm)
+  claim succeeds == has_no_join(farm)
 
   join = find_join(farm.posts.size, all_links(farm), farm.energizers) else return
   (first, second) = (farm.energizers[join.first].name, farm.energizers[join.second].name)
@@ -55,7 +55,7 @@ pub fn check(farm: Farm) {
   fail Refusal.joined(first, second, through)
 }
 
-// Says whether the wiring would be safe with these links and energizers as well.
+// Says whether there would be no join with these links and energizers as well.
 pub fn can_add(farm: Farm, links: [Link], energizers: [Energizer]) -> Bool {
   claim result == keeps_apart(links_of(farm) + links, farm.energizers + energizers)
 
@@ -85,7 +85,7 @@ fn find_join(post_count: Size, links: [Link], energizers: [Energizer]) -> Join? 
   none
 }
 
-pub proof fn less_wire_is_safe(
+pub proof fn less_wire_keeps_apart(
   less: [Link],
   energizers: [Energizer],
   more: [Link],

@@ -2,7 +2,7 @@
 part of safety
 
 // Weeds and stakes have no say in it.
-pub proof fn same_wiring_stays_safe(farm: Farm, other: Farm) {
+pub proof fn same_wiring_same_joins(farm: Farm, other: Farm) {
   require identical(other, Farm {
     ..farm,
     runs: other.runs,
@@ -11,7 +11,7 @@ pub proof fn same_wiring_stays_safe(farm: Farm, other: Farm) {
   })
 
   require other.runs.map(run => run.ends) == farm.runs.map(run => run.ends)
-  claim stays_safe(other) == stays_safe(farm)
+  claim has_no_join_after_any_one(other) == has_no_join_after_any_one(farm)
 }
 
 proof fn only_runs_add_wire(farm: Farm, chosen: [Size]) {
@@ -24,20 +24,20 @@ proof fn only_runs_add_wire(farm: Farm, chosen: [Size]) {
   )
 }
 
-pub proof fn safe_once_made(farm: Farm, chosen: [Size], after: Farm) {
+pub proof fn same_joins_once_made(farm: Farm, chosen: [Size], after: Farm) {
   require effects.are_all_made(farm, chosen, after)
-  claim wiring.is_safe(after) == are_safe(farm, chosen)
+  claim wiring.has_no_join(after) == has_no_join_after(farm, chosen)
 
   prove after.runs.map(run => run.ends)
     == farm.runs.map(run => run.ends) + effects.new_runs(farm, chosen).map(run => run.ends)
 
-  wiring.less_wire_is_safe(
+  wiring.less_wire_keeps_apart(
     wiring.links_of(after),
     after.energizers,
     links_after(farm, chosen),
     energizers_after(farm, chosen),
   )
-  wiring.less_wire_is_safe(
+  wiring.less_wire_keeps_apart(
     links_after(farm, chosen),
     energizers_after(farm, chosen),
     wiring.links_of(after),
@@ -46,9 +46,9 @@ pub proof fn safe_once_made(farm: Farm, chosen: [Size], after: Farm) {
 }
 
 // The counts matter, since an energizer that was bought twice would be joined to itself.
-pub proof fn fewer_are_safe(farm: Farm, fewer: [Size], more: [Size]) {
+pub proof fn fewer_make_no_join(farm: Farm, fewer: [Size], more: [Size]) {
   require every repair in fewer { times_in(fewer, repair) <= times_in(more, repair) }
-  claim if are_safe(farm, more) { are_safe(farm, fewer) }
+  claim if has_no_join_after(farm, more) { has_no_join_after(farm, fewer) }
 
   prove every repair in fewer { more.has(repair) }
 
@@ -58,7 +58,7 @@ pub proof fn fewer_are_safe(farm: Farm, fewer: [Size], more: [Size]) {
     any other in effects.new_runs(farm, more) { other.ends == run.ends }
   }
 
-  wiring.less_wire_is_safe(
+  wiring.less_wire_keeps_apart(
     links_after(farm, fewer),
     energizers_after(farm, fewer),
     links_after(farm, more),
@@ -69,7 +69,7 @@ pub proof fn fewer_are_safe(farm: Farm, fewer: [Size], more: [Size]) {
 spec fn times_in(chosen: [Size], repair: Size) -> Int { chosen.count(each => each == repair) }
 
 // The rest restates the rule on joins repair by repair, so that it doesn't depend on where a new
-// energizer comes in the farm's list. That's what lets `fewer_are_safe` leave some of them out.
+// energizer comes in the farm's list. That's what lets `fewer_make_no_join` leave some out.
 
 // Says that each new energizer is bought once, isn't shorted out, and is joined to no other.
 spec fn stand_alone(farm: Farm, links: [Link], chosen: [Size]) -> Bool {
