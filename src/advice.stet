@@ -28,12 +28,14 @@ fn warning(farm: Farm) -> Text {
   // There's one just when the quotes, all taken together, would make a join.
   claim result.is_empty() == has_no_join_after(farm, repairs.everything(farm))
 
-  join = safety.join_by_all(farm) else return ""
-  if safety.join_by_runs(farm) is some(by_runs) {
+  // A join by the runs alone is the one to tell of. But they can only make one if all the quotes
+  // do, so all of those are asked first, which settles most farms in one look.
+  by_all = safety.join_by(farm, repairs.everything(farm)) else return ""
+  if safety.join_by(farm, safety.proposed_runs(farm)) is some(by_runs) {
     return "Warning: with every proposed run built, {by_runs}.\n"
   }
 
-  "Warning: with every proposed run built and every proposed energizer bought, {join}.\n"
+  "Warning: with every proposed run built and every proposed energizer bought, {by_all}.\n"
 }
 
 fn dollars_text(amount: Money) -> Text { "${amount.text().with_commas()}" }

@@ -74,22 +74,20 @@ pub fn check_wiring(farm: Farm) {
   }
 }
 
-// The join that all the repairs would make together, whatever they cost.
-pub fn join_by_all(farm: Farm) -> wiring.Refusal? {
-  claim (result is none) == has_no_join_after(farm, repairs.everything(farm))
+// The join that these repairs would make together.
+pub fn join_by(farm: Farm, chosen: [Size]) -> wiring.Refusal? {
+  claim (result is none) == has_no_join_after(farm, chosen)
 
-  wiring.check(repairs.apply(farm, repairs.everything(farm))) catch refusal { return refusal }
+  wiring.check(repairs.apply(farm, chosen)) catch refusal { return refusal }
   none
 }
 
-// The join that all the proposed runs would make together, whatever they cost, between today's
-// energizers.
-pub fn join_by_runs(farm: Farm) -> wiring.Refusal? {
-  claim (result is none)
+// The repairs that are new runs.
+pub fn proposed_runs(farm: Farm) -> List<Size> {
+  // They make a join just when all the new wire on offer would, among today's energizers.
+  claim has_no_join_after(farm, result)
     == wiring.keeps_apart(links_after(farm, repairs.everything(farm)), farm.energizers)
 
-  runs = repairs.everything(farm).filter(repair => farm.repairs[repair].change is :run(_))
   proof only_runs_add_wire(farm, repairs.everything(farm))
-  wiring.check(repairs.apply(farm, runs)) catch refusal { return refusal }
-  none
+  repairs.everything(farm).filter(repair => farm.repairs[repair].change is :run(_))
 }

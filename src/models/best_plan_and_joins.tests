@@ -111,7 +111,7 @@ test "no plan makes a join, and the best is the best of the sets that don't" (
   farm = farm_file.parse(farm_text([]) + offers_text(quotes))
   safety.check_wiring(farm)
   runs = quotes.filter(quote => quote.work is :run(_, _))
-  expect (safety.join_by_runs(farm) is not none) == makes_a_join(runs)
+  expect (safety.join_by(farm, safety.proposed_runs(farm)) is not none) == makes_a_join(runs)
 
   safe =
     subsets(quotes).filter(set => set.sum(quote => quote.cost) <= budget and not makes_a_join(set))
