@@ -68,8 +68,7 @@ pub fn solve(farm: Farm, supplies: [Supply], ground: Ground) -> Circuit {
       == (farm.runs.get(i) is some(run) and supplies.get(run.ends.from) is some(:live(_)))
   }
 
-  // A closed switch has no resistance, so the posts on its two sides are one node.
-  node_of = joins.groups(farm.posts.size, supply.closed_switches(farm))
+  node_of = nodes(farm)
   wires = farm.runs.map(run => wire_of(run, ground))
 
   var network = Network.new(held_volts(farm, supplies, node_of))
@@ -110,6 +109,11 @@ pub fn solve(farm: Farm, supplies: [Supply], ground: Ground) -> Circuit {
   }
 
   Circuit { sources, runs, levels: solution.levels, node_of }
+}
+
+// Each post's node. A closed switch has no resistance, so the posts on its two sides are one node.
+pub fn nodes(farm: Farm) -> List<Size> {
+  joins.groups(farm.posts.size, supply.closed_switches(farm))
 }
 
 pub fn wire_of(run: Run, ground: Ground) -> LeakyWire {

@@ -15,7 +15,7 @@ pub type PowerTree {
 }
 
 pub fn of(farm: Farm) -> PowerTree {
-  links = farm.runs.map(run => run.ends) + supply.closed_switches(farm)
+  links = supply.closed_links(farm)
   start = farm.posts.size + links.size
   var edges: List<(Int, Int)> = farm.energizers.map(energizer => (start, Int(energizer.live)))
   var wires = Map<(Size, Size), Size>()

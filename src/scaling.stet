@@ -3,7 +3,6 @@
 import ./circuit
 import ./factor as factors { Factor }
 import ./farm { Farm, Ground, Run, Stake, Volts, WetDry }
-import ./joins
 import ./power_tree { PowerTree }
 import ./readings { Targets }
 import ./subcircuit { Subcircuit }
@@ -90,7 +89,7 @@ fn settle(take farm: Farm, in_wet: Targets, in_dry: Targets) -> Scaled {
 
 fn settle_weeds(farm: Farm, tree: PowerTree, siemens_into: [F64?], ground: Ground) -> Scales {
   // Each reading gets a subcircuit, which has what it covers and no reading further out does.
-  node_of = joins.groups(farm.posts.size, supply.closed_switches(farm))
+  node_of = circuit.nodes(farm)
   nearest = tree.nearest(siemens_into.map(read => read is not none))
   var subcircuits = Map<Size, Subcircuit>(), runs_of = Map<Size, List<Size>>()
   for post, read in siemens_into {
@@ -133,7 +132,7 @@ fn settle_weeds(farm: Farm, tree: PowerTree, siemens_into: [F64?], ground: Groun
 // The farm's weeds have to be settled already.
 fn settle_stakes(farm: Farm, lost_volts: [Volts?], ground: Ground) -> Map<Size, Scale> {
   supplies = supply.trace(farm)
-  node_of = joins.groups(farm.posts.size, supply.closed_switches(farm))
+  node_of = circuit.nodes(farm)
   var earths = farm.energizers.map(energizer => Subcircuit(node_of[energizer.earth]))
   var stakes_of = List.filled(earths.size, List<Size>())
   for run in farm.runs {

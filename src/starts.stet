@@ -92,7 +92,7 @@ fn is_harmless(farm: Farm, supplies: [Supply], change: Change) -> Bool {
 // Fences that no switch or proposed run could connect have no effect on each other, so their
 // options can be settled one fence at a time.
 fn by_fence(farm: Farm, options: [Size]) -> Map<Size, List<Size>> {
-  var links = farm.runs.map(run => run.ends) + farm.switches.map(switch => switch.ends)
+  var links = wiring.all_links(farm)
   for energizer in farm.energizers {
     links.push(Link { from: energizer.live, to: energizer.earth })
   }

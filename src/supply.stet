@@ -57,7 +57,12 @@ pub fn trace(farm: Farm) -> List<Supply> {
 }
 
 pub fn connected_groups(farm: Farm) -> List<Size> {
-  joins.groups(farm.posts.size, farm.runs.map(run => run.ends) + closed_switches(farm))
+  joins.groups(farm.posts.size, closed_links(farm))
+}
+
+// What can carry a pulse today: the runs, and then the closed switches.
+pub fn closed_links(farm: Farm) -> List<Link> {
+  farm.runs.map(run => run.ends) + closed_switches(farm)
 }
 
 pub fn closed_switches(farm: Farm) -> List<Link> {

@@ -107,7 +107,8 @@ pub proof fn less_wire_keeps_apart(
   }
 }
 
-fn all_links(farm: Farm) -> List<Link> {
+// Every run, and every switch whether it's open or closed.
+pub fn all_links(farm: Farm) -> List<Link> {
   farm.runs.map(run => run.ends) + farm.switches.map(switch => switch.ends)
 }
 
