@@ -8,9 +8,10 @@
 import ./curve { Curve }
 import ./farm { Farm, Ground, Run }
 import ./joins
+import ./layout { Layout }
 import ./leaky_wire { Ends, LeakyWire }
 import ./lowest { Spot }
-import ./network { Level, Network }
+import ./network { Level }
 import ./supply { Supply }
 
 // An energizer, and the siemens from each of its terminals to the soil.
@@ -71,22 +72,20 @@ pub fn solve(farm: Farm, supplies: [Supply], ground: Ground) -> Circuit {
   node_of = nodes(farm)
   wires = farm.runs.map(run => wire_of(run, ground))
 
-  var network = Network.new(held_volts(farm, supplies, node_of))
-  var to_soil = List.filled(node_of.size, 0.0)
-  for stake in farm.stakes { to_soil[node_of[stake.post]] += 1.0 / stake.ohms.on(ground) }
-  for i, run in farm.runs {
-    (from, to) = (node_of[run.ends.from], node_of[run.ends.to])
-    network.connect(from, to, wires[i].through_siemens())
-    for node in [from, to] { to_soil[node] += wires[i].end_siemens() }
+  var layout = Layout(held_volts(farm, supplies, node_of))
+  for stake in farm.stakes {
+    layout.add_leak(node_of[stake.post], 1.0 / stake.ohms.on(ground))
   }
 
-  for node, siemens in to_soil { network.ground(node, siemens) }
-  solution = network.solve()
+  for i, run in farm.runs {
+    layout.add_wire(node_of[run.ends.from], node_of[run.ends.to], wires[i])
+  }
+
+  (solution, soil_amps) = layout.solve()
 
   // All the current that a terminal's 1 V drives ends up in the soil.
   var sources = farm.energizers.map(energizer => Source { curve: energizer.curve })
-  for node, siemens in to_soil {
-    amps = siemens * solution.levels[node].volts
+  for node, amps in soil_amps {
     match supplies[node] {
       :live(source) => sources[source].live_siemens += amps
       :earth(source) => sources[source].earth_siemens += amps

@@ -1,7 +1,7 @@
 // A part of the fence that's fed at one node, and meets the rest only there and in the soil. So the
 // amps that it takes for each volt are its own, and it can be solved again and again by itself.
+import ./layout { Layout }
 import ./leaky_wire { LeakyWire }
-import ./network { Network }
 
 // `numbers` gives each of the farm's nodes its number here, where the one that's fed is 0.
 pub type Subcircuit {
@@ -31,18 +31,11 @@ pub fn Subcircuit.add_leak(edit self, node: Size, siemens: F64) {
 pub fn Subcircuit.siemens(self, weeds_by: F64 = 1.0, ohms_by: F64 = 1.0) -> F64 {
   var held: List<F64?> = List.filled(@numbers.size, none)
   held[0] = 1.0
-  var network = Network.new(held), to_soil = List.filled(held.size, 0.0)
-  for (node, siemens) in @leaks { to_soil[node] += siemens / ohms_by }
-  for (from, to, typed) in @wires {
-    wire = typed.with_leak_times(weeds_by)
-    network.connect(from, to, wire.through_siemens())
-    for node in [from, to] { to_soil[node] += wire.end_siemens() }
-  }
-
-  for node, siemens in to_soil { network.ground(node, siemens) }
-  var amps = 0.0
-  for node, level in network.solve().levels { amps += to_soil[node] * level.volts }
-  amps
+  var layout = Layout(held)
+  for (node, siemens) in @leaks { layout.add_leak(node, siemens / ohms_by) }
+  for (from, to, wire) in @wires { layout.add_wire(from, to, wire.with_leak_times(weeds_by)) }
+  (_, soil_amps) = layout.solve()
+  soil_amps.sum()
 }
 
 test "a stake is in series with the wire that leads to it" {
