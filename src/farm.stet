@@ -35,8 +35,6 @@ pub type Target = Int where 1 <= it <= 1_000_000_000_000
 pub type Money = Decimal(2)
 pub type Dollars = Money where it >= 0, "can't be negative"
 
-// A new energizer's earth has a post of its own in `Farm.posts`. No line of the file can name that
-// post, so it's bare until the energizer and its stake are bought.
 pub type Change =
   | clear(runs: RunList)
   | rewire(runs: RunList, ohms_per_km: F64)
@@ -71,4 +69,16 @@ pub data Farm {
   paddocks: List<Paddock> = [],
   repairs: List<Repair> = [],
   readings: List<Reading> = [],
+}
+
+// Adds the post for a quoted energizer's earth. No line of the file can name it, so it's bare until
+// the energizer and its stake are bought.
+pub fn Farm.add_quoted_earth(edit self, repair: Str) -> Size {
+  @posts.push("{repair} earth")
+  @posts.size - 1
+}
+
+// How many posts there are today, which leaves out the quoted energizers' earths.
+pub fn Farm.post_count_today(self) -> Int {
+  @posts.size - @repairs.count(repair => repair.change is :energizer(_, _))
 }

@@ -171,8 +171,7 @@ fn Reader.read_change(edit self, edit line: Statement, repair: Str) -> Change {
       :run(read_run(edit line, "{repair} (proposed)", ends))
     }
     "energizer" => {
-      (live, earth) = (@posts.find(edit line), @farm.posts.size)
-      @farm.posts.push("{repair} earth")
+      (live, earth) = (@posts.find(edit line), @farm.add_quoted_earth(repair))
       :energizer(
         Energizer { name: "{repair} (proposed)", live, earth, curve: read_curve(edit line) },
         read_wet_dry(edit line, "stake", :refused),

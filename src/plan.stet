@@ -13,9 +13,7 @@ pub data Plan { best: Trial, is_certain: Bool }
 
 // A try takes time in proportion to the farm's size, so this keeps the wait to some seconds.
 pub fn usual_tries(farm: Farm) -> Int {
-  // A quoted energizer's earth post isn't part of today's farm.
-  posts = farm.posts.size - farm.repairs.count(repair => repair.change is :energizer(_, _))
-  parts = posts + farm.runs.size + farm.paddocks.sum(paddock => paddock.runs.size)
+  parts = farm.post_count_today() + farm.runs.size + farm.paddocks.sum(paddock => paddock.runs.size)
   20_000_000.ceil_div(parts + 20)
 }
 
