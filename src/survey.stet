@@ -29,19 +29,7 @@ pub fn of(farm: Farm) -> Survey {
 
   claim if succeeds {
     result.findings.size == farm.paddocks.size and every i, paddock in farm.paddocks {
-      result.findings[i].passes
-        == (holds(farm, paddock, result.wet, :wet) and holds(farm, paddock, result.dry, :dry))
-    }
-  }
-
-  // The shocks that are shown are the weakest, and the verdict is theirs.
-  claim if succeeds {
-    every i, paddock in farm.paddocks {
-      finding = result.findings[i]
-      is_weakest(finding.wet, farm, paddock, result.wet, :wet)
-        and is_weakest(finding.dry, farm, paddock, result.dry, :dry)
-        and finding.passes
-          == (finding.wet.volts >= farm.target_volts and finding.dry.volts >= farm.target_volts)
+      is_verdict(result.findings[i], farm, paddock, result.wet, result.dry)
     }
   }
 
@@ -64,10 +52,19 @@ pub fn of(farm: Farm) -> Survey {
   Survey { wet, dry, findings }
 }
 
-// Says that every run of the paddock meets the target, even at its weakest spot.
-spec fn holds(farm: Farm, paddock: Paddock, circuit: Circuit, ground: Ground) -> Bool {
-  cow = Cow { body_ohms: farm.cow_ohms, footing_ohms: paddock.footing.on(ground) }
-  every run in paddock.runs { weakest_on_run(circuit, run, cow).volts >= farm.target_volts }
+// The rule for passing. The shocks that are shown are the paddock's weakest in each ground, and it
+// passes just when both of them meet the target.
+spec fn is_verdict(
+  finding: Finding,
+  farm: Farm,
+  paddock: Paddock,
+  wet: Circuit,
+  dry: Circuit,
+) -> Bool {
+  is_weakest(finding.wet, farm, paddock, wet, :wet)
+    and is_weakest(finding.dry, farm, paddock, dry, :dry)
+    and finding.passes
+      == (finding.wet.volts >= farm.target_volts and finding.dry.volts >= farm.target_volts)
 }
 
 // Says that the shock is from one of the paddock's runs, and that none of them has a lower one.
@@ -85,11 +82,7 @@ spec fn is_weakest(
 }
 
 fn assess(farm: Farm, paddock: Paddock, wet: Circuit, dry: Circuit) -> Finding {
-  claim result.passes == (holds(farm, paddock, wet, :wet) and holds(farm, paddock, dry, :dry))
-  claim is_weakest(result.wet, farm, paddock, wet, :wet)
-  claim is_weakest(result.dry, farm, paddock, dry, :dry)
-  claim result.passes
-    == (result.wet.volts >= farm.target_volts and result.dry.volts >= farm.target_volts)
+  claim is_verdict(result, farm, paddock, wet, dry)
   claim if result.passes {
     every run in paddock.runs { wet.is_live(run) }
   }
