@@ -21,7 +21,10 @@ pub fn Layout.add_wire(edit self, from: Size, to: Size, wire: LeakyWire) {
 pub fn Layout.solve(take self) -> (Solution, List<F64>) {
   for node, siemens in @to_soil { @network.ground(node, siemens) }
   solution = (take @network).solve()
-  amps = List.filled_by(@to_soil.size, node => @to_soil[node] * solution.levels[node].volts)
+
+  // A search solves many thousands of these, so the siemens are turned into amps in place.
+  var amps = take @to_soil
+  for node, level in solution.levels { amps[node] *= level.volts }
   (solution, amps)
 }
 
