@@ -4,12 +4,19 @@ import server/scenarios { CommandResult, run_command, write_file }
 import ./sample_farms { small_farm, two_fence_farm }
 
 const dairy: [u8] = embed "../examples/dairy.farm"
+const readme: [u8] = embed "../README.md"
 
 // Runs the real main on a simulated machine.
 pub fn with_tool(scene: fn()) { scenarios.run(main, autostart: false, files: [], scene) }
 
 pub fn refused(message: Str) -> CommandResult {
   CommandResult { exit_code: 1, stderr: "fence: refused: {message}\n" }
+}
+
+test "README.md shows all that its example prints" {
+  lines = answer(dairy.utf8_lossy(), 1200).lines()
+  shown = lines.map(line => if line.is_empty() { "\n" } else { "    {line}\n" }).join("")
+  expect readme.contains("prints this:\n\n{shown}\n\"Cow\"")
 }
 
 test "a farm that's refused gets no report" with scenarios {
@@ -26,8 +33,7 @@ test "a farm that's refused gets no report" with scenarios {
   })
 }
 
-test "macrons, a byte-order mark at the start, and anything in a comment are still fine"
-    with scenarios {
+test "macrons, a byte-order mark at the start, and anything in a comment are fine" with scenarios {
   with_tool(() => {
     creek = "run creek yards tōtara metres=600 ohms-per-km=35"
     paddock = "\npaddock tōtara creek\n"
