@@ -64,7 +64,7 @@ The second command prints this:
 
 Without `--budget`, the report ends after the dead sections. Give `-` as the file to read standard input.
 
-The program judges each choice of repairs by solving the farm again. A set that would join two energizers, or short one out, isn't a choice. If the budget allows no more than `--tries` choices, it tries them all, and prints "The best plan". Otherwise it searches, prints "The best plan found", and warns that there may be a better one. By default that's about 60,000 choices on a farm of 100 runs, and takes up to ten seconds or so.
+The program judges each choice of repairs by solving the farm again. A set that would join two energizers, or short one out, isn't a choice. The option `--tries N` says how many it may try. If the budget allows no more choices than that, it tries them all, and prints "The best plan". Otherwise it searches, prints "The best plan found", and warns that there may be a better one. The default is about 60,000 choices on a farm of 100 runs, which takes up to ten seconds or so.
 
 It exits with 0 after a report, even if paddocks fail, with 1 if it refuses the farm, with 2 for a wrong option or a file that it can't read, and with 3 if it can't write the report.
 
@@ -163,7 +163,7 @@ These rules are proved for every farm, once its file has been read. They're abou
 
 **Readings**
 - Apart from the readings' table and its warning, the whole report is made from one scaled farm, which has no readings. It differs from the typed farm only in the weeds of today's runs and the ohms of today's stakes. A farm without readings isn't changed, and gets no table. What's said below is about the scaled farm.
-- Each reading and earth test gets a row, with what was read. It's marked `OFF` exactly when a solved figure misses by more than the limits above. The solved figures are only tested.
+- Each reading and earth test gets a row, with what was read. It's marked `OFF` exactly when a solved figure misses by more than a tenth, and also by more than 100 V or 1 A. The solved figures are only tested.
 - The order of the readings changes no factor, and nothing in the scaled farm.
 
 **Paddocks**
