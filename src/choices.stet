@@ -28,6 +28,17 @@ pub fn is_allowed(farm: Farm, budget: Dollars, chosen: [Size]) -> Bool {
   // Counting down from the budget can't overflow, as adding up the costs could.
   var left: Money = budget
   for i, repair in chosen {
+    invariant left.units == budget.units - cents(farm, chosen[..i])
+    invariant every later in 0..i {
+      every j in 0..later {
+        chosen[j] < chosen[later]
+          and not are_alternatives(
+            farm.repairs[chosen[j]].change,
+            farm.repairs[chosen[later]].change,
+          )
+      }
+    }
+
     offer = farm.repairs[repair]
     if offer.cost > left { return false }
     left -= offer.cost
